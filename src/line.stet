@@ -1,0 +1,153 @@
+// Wraps a row's words into lines, and aligns each line on the paper.
+import ./field { Field }
+import ./words { Width, columns }
+
+// What a word begins. `gap` is the least space before it, unless it's first on its line.
+pub table Start | gap: Size {
+  cell          | 2
+  // The value that follows a label.
+  value         | 1
+  nothing       | 1
+}
+
+pub data Word {
+  chars: List<Char>,
+  starts: Start,
+  // The position of its cell in the row.
+  cell: Size,
+  // The field whose value it's part of. This is none for a label or a fixed text.
+  field: Field?,
+  // Whether a spread row puts it at the right edge, when there's nothing on the line to spread.
+  leans_right: Bool,
+}
+
+// `spread` pushes a line's cells to both edges, or else the label and the value of its only cell.
+pub type Align = left | center | right | spread
+
+// A word, and the number of spaces before it.
+pub data Span { gap: Size, word: Word }
+
+pub data Line { spans: List<Span> }
+
+pub spec fn width_of(spans: [Span]) -> Int {
+  spans.sum(span => span.gap + columns(span.word.chars))
+}
+
+pub spec fn words_of(lines: [Line]) -> [Word] {
+  lines.flat_map(line => line.spans.map(span => span.word))
+}
+
+pub fn Span.chars(self) -> List<Char> {
+  claim columns(result) == @gap + columns(@word.chars)
+
+  List.filled(@gap, ' ') + @word.chars
+}
+
+// Returns what the printer is sent for this line.
+pub fn Line.chars(self) -> List<Char> {
+  claim result.size <= columns(result) == width_of(@spans)
+
+  @spans.flat_map(span => span.chars())
+}
+
+pub fn lay_out(words: [Word], align: Align, width: Width) -> List<Line> {
+  proved require every word in words { columns(word.chars) <= width }
+
+  claim every line in result { width_of(line.spans) <= width }
+  claim words_of(result) == words
+
+  var lines = List<Line>(), done = 0
+  while done < words.size {
+    invariant 0 <= done <= words.size and words_of(lines) == words[..done]
+    invariant every line in lines { width_of(line.spans) <= width }
+
+    var (spans, spare) = first_line(words[done..], width)
+    done += spans.size
+    justify(edit spans, spare, align)
+    lines.push(Line { spans })
+  }
+
+  lines
+}
+
+// Returns as many of the words as belong on one line, and the number of columns that they leave.
+fn first_line(words: [Word], width: Width) -> (List<Span>, Size) {
+  proved require words.size > 0 and columns(words[0].chars) <= width
+
+  claim 0 < result.0.size <= words.size
+  claim result.0.map(span => span.word) == words[..result.0.size]
+  claim width_of(result.0) + result.1 == width
+
+  var spans: List<Span> = [Span { gap: 0, word: words[0] }]
+  var spare = width - columns(words[0].chars)
+  for at in 1..words.size {
+    invariant spans.size == at and spans.map(span => span.word) == words[..at]
+    invariant spare >= 0 and width_of(spans) + spare == width
+
+    word = words[at]
+    needed = word.starts.gap + columns(word.chars)
+    if needed > spare or would_split_phrase(words[at..], spare) { break }
+    spans.push(Span { gap: word.starts.gap, word })
+    spare -= needed
+  }
+
+  (spans, spare)
+}
+
+// Returns whether the words begin with a cell or a value that doesn't fit in the spare columns as a
+// whole. It reads better from the start of the next line.
+fn would_split_phrase(words: [Word], spare: Int) -> Bool {
+  first = words.first() else return false
+  if first.starts is :nothing { return false }
+
+  var needed = 0
+  for word in words {
+    if word.cell != first.cell { break }
+    needed += word.starts.gap + columns(word.chars)
+    if needed > spare { return true }
+  }
+
+  false
+}
+
+// Widens the gaps, by no more than the spare columns.
+fn justify(edit spans: List<Span>, spare: Size, align: Align) {
+  proved require spans.size > 0
+
+  claim spans.map(span => span.word) == (old spans).map(span => span.word)
+  claim width_of(spans) <= width_of(old spans) + spare
+
+  match align {
+    :left => {}
+    :center => spans[0].gap += spare / 2
+    :right => spans[0].gap += spare
+    :spread => if has_later(spans, :cell) {
+      share_out(edit spans, spare, :cell)
+    } else if has_later(spans, :value) {
+      share_out(edit spans, spare, :value)
+    } else if spans[0].word.leans_right {
+      spans[0].gap += spare
+    }
+  }
+}
+
+fn has_later(spans: [Span], start: Start) -> Bool {
+  any at in 1..spans.size { spans[at].word.starts == start }
+}
+
+// Shares the spare columns evenly among the gaps before each such start, apart from the first word.
+fn share_out(edit spans: List<Span>, spare: Size, start: Start) {
+  claim spans.map(span => span.word) == (old spans).map(span => span.word)
+  claim width_of(spans) <= width_of(old spans) + spare
+
+  var unshared = spare
+  for at in 1..spans.size {
+    invariant spans.map(span => span.word) == (old spans).map(span => span.word)
+    invariant unshared >= 0 and width_of(spans) + unshared == width_of(old spans) + spare
+
+    if spans[at].word.starts != start { continue }
+    share = unshared / (1 + spans[at + 1..].count(span => span.word.starts == start))
+    spans[at].gap += share
+    unshared -= share
+  }
+}

@@ -1,0 +1,49 @@
+// Measures text, and splits it into words that fit on the paper.
+import unicode
+import ./money
+
+pub const narrowest = money.widest_amount
+pub const widest = 80
+
+// A paper's width, in characters.
+pub type Width = Int where narrowest <= it <= widest
+
+// A printer gives an East Asian character two cells. An accent that's a character of its own counts
+// too, so that a line fits however its printer counts.
+fn char_columns(char: Char) -> Int {
+  if char > '~' and unicode.char_width(char) == 2 { 2 } else { 1 }
+}
+
+pub fn columns(chars: [Char]) -> Int {
+  claim chars.size <= result <= 2 * chars.size
+  claim if chars.all(char => char <= '~') { result == chars.size }
+
+  chars.sum(char => char_columns(char))
+}
+
+// A control character would be a command to the printer, so it's treated as a space.
+pub fn is_separator(char: Char) -> Bool { char.is_space() or char.is_unsafe_to_print() }
+
+pub spec fn joined(words: [List<Char>]) -> [Char] { words.flat_map(word => word) }
+
+// Returns the words of the text. One that's wider than the paper comes in several parts.
+pub fn split(text: [Char], width: Width) -> List<List<Char>> {
+  claim every word in result { 0 < columns(word) <= width }
+  claim joined(result) == text.filter(char => not is_separator(char))
+
+  var words = List<List<Char>>(), word = List<Char>()
+  for at, char in text {
+    invariant joined(words) + word == text[..at].filter(each => not is_separator(each))
+    invariant columns(word) <= width
+    invariant every done in words { 0 < columns(done) <= width }
+
+    if not word.is_empty() and (is_separator(char) or columns(word) + char_columns(char) > width) {
+      words.push(replace(edit word, []))
+    }
+
+    if not is_separator(char) { word.push(char) }
+  }
+
+  if not word.is_empty() { words.push(word) }
+  words
+}
