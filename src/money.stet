@@ -10,6 +10,7 @@ pub const widest_amount = 18
 
 pub fn written(amount: Amount) -> List<Char> {
   claim 0 < result.size <= widest_amount
+  claim result.all(char => char <= '~')
 
   var backward = List<Char>(), rest = amount.units.abs()
   for place in 0..12 {

@@ -1,4 +1,7 @@
 // What a new template starts with.
+import ./field { Field }
+import ./line { Align }
+import ./outline { Cell, Entry, Outline, Row }
 import ./sale { Plan, Refund, Sale }
 
 const coffee = Sale {
@@ -71,3 +74,43 @@ pub const sales: List<Sale> = [
     is_signed: true,
   },
 ]
+
+fn row(depth: Size, align: Align, fields: [Field]) -> Entry {
+  Entry { depth, part: :row(Row { align, cells: fields.map(field => Cell.of(field)) }) }
+}
+
+fn centered_text(depth: Size, text: Str) -> Entry {
+  Entry { depth, part: :row(Row { align: :center, cells: [Cell { text }] }) }
+}
+
+pub const first_outline = Outline {
+  entries: [
+    row(0, :center, [:merchant_name]),
+    row(0, :center, [:address]),
+    Entry { depth: 0, part: :divider },
+    row(0, :spread, [:date, :time]),
+    row(0, :spread, [:terminal]),
+    row(0, :spread, [:receipt_number]),
+    row(0, :center, [:sale_type]),
+    Entry { depth: 0, part: :block(:refund) },
+    row(1, :spread, [:original_receipt]),
+    row(0, :spread, [:card_brand, :card_number]),
+    row(0, :spread, [:approval_code]),
+    Entry { depth: 0, part: :divider },
+    Entry { depth: 0, part: :block(:tipped) },
+    row(1, :spread, [:subtotal]),
+    row(1, :spread, [:tip]),
+    row(0, :spread, [:total]),
+    Entry { depth: 0, part: :block(:installments) },
+    row(1, :spread, [:installment_count]),
+    row(1, :spread, [:installment_amount]),
+    Entry { depth: 0, part: :block(:merchant_copy) },
+    Entry { depth: 1, part: :block(:signed) },
+    Entry { depth: 2, part: :blank },
+    row(2, :center, [:signature]),
+    row(2, :center, [:cardholder]),
+    Entry { depth: 0, part: :block(:customer_copy) },
+    centered_text(1, "Thank you!"),
+    row(0, :center, [:copy_name]),
+  ],
+}

@@ -1,0 +1,79 @@
+// The outline of a receipt: its rows, and the blocks that are printed only for some sales.
+import ./field { Field }
+import ./line { Align }
+import ./sale { Condition, Sample }
+
+// A field's value with `text` as its label, or just the text if there's no field.
+pub data Cell { text: Text = "", field: Field? = none }
+
+pub type Cells = List<Cell> where it.size > 0, "a row needs at least one cell"
+pub data Row { align: Align, cells: Cells }
+pub type Part = row(Row) | block(Condition) | divider | blank
+
+// A block holds the entries after it that are deeper than it is.
+pub data Entry { depth: Size, part: Part }
+
+pub data Outline { entries: List<Entry> }
+  where is_well_nested(entries), "an entry is deeper than the blocks around it"
+
+fn is_well_nested(entries: [Entry]) -> Bool {
+  every at in 0..entries.size {
+    if at == 0 {
+      entries[at].depth == 0
+    } else {
+      entries[at].depth - entries[at - 1].depth <= Int(entries[at - 1].part is :block(_))
+    }
+  }
+}
+
+pub fn Cell.of(field: Field) -> Cell { Cell { text: field.label, field } }
+
+pub fn Entry.cells(self) -> [Cell] {
+  if @part is :row(row) { row.cells } else { [] }
+}
+
+// Whether this is a block that the sample doesn't print.
+pub fn Entry.is_closed_to(self, sample: Sample) -> Bool {
+  @part is :block(condition) and not condition.holds_for(sample)
+}
+
+pub spec fn encloses(entries: [Entry], block: Int, at: Int) -> Bool {
+  0 <= block < at < entries.size
+    and every inner in block + 1..at + 1 { entries[inner].depth > entries[block].depth }
+}
+
+// Returns for each entry the outermost block that keeps it out of the sample, or none if it's
+// printed.
+pub fn Outline.hiders(self, sample: Sample) -> List<Size?> {
+  claim result.size == @entries.size
+  claim every at in 0..result.size { is_hider(@entries, sample, at, result[at]) }
+
+  var hiders = List<Size?>(), hider: Size? = none
+  for at, entry in @entries {
+    invariant hiders.size == at
+    invariant every done in 0..at { is_hider(@entries, sample, done, hiders[done]) }
+    invariant match hider {
+      some(block) => block < at
+        and @entries[block].is_closed_to(sample)
+        and (block == at - 1 or encloses(@entries, block, at - 1))
+        and is_hider(@entries, sample, block, none)
+      none => at == 0
+        or (is_hider(@entries, sample, at - 1, none) and not @entries[at - 1].is_closed_to(sample))
+    }
+
+    if hider is some(block) and entry.depth <= @entries[block].depth { hider = none }
+    hiders.push(hider)
+    if hider is none and entry.is_closed_to(sample) { hider = at }
+  }
+
+  hiders
+}
+
+pub spec fn is_hider(entries: [Entry], sample: Sample, at: Int, hider: Size?) -> Bool {
+  match hider {
+    some(block) => encloses(entries, block, at) and entries[block].is_closed_to(sample)
+    none => every block in 0..entries.size {
+      not (encloses(entries, block, at) and entries[block].is_closed_to(sample))
+    }
+  }
+}

@@ -1,0 +1,132 @@
+// Prints an outline for one sample, on paper of one width.
+import ./field { Field, Value }
+import ./line { Line, Span, Word, width_of, words_of }
+import ./money { Amount }
+import ./outline { Cell, Entry, Outline, Row, is_hider }
+import ./sale { Sample }
+import ./words { Width, columns }
+
+// `printed` has the lines that each entry of the outline prints, which may be none.
+pub data Receipt { printed: List<List<Line>> }
+
+pub fn Receipt.line_count(self) -> Int { @printed.sum(lines => lines.size) }
+
+pub fn print(outline: Outline, sample: Sample, width: Width) -> Receipt {
+  claim result.printed.size == outline.entries.size
+
+  // No line is wider than the paper.
+  claim every lines in result.printed {
+    every line in lines { width_of(line.spans) <= width }
+  }
+
+  // No amount is cut or split.
+  claim every lines in result.printed { has_whole_amounts(words_of(lines), sample) }
+
+  // An entry prints nothing inside a block that's closed to the sample, and otherwise leaves out
+  // none of its amounts.
+  claim every at, entry in outline.entries {
+    if is_hider(outline.entries, sample, at, none) {
+      has_every_amount(words_of(result.printed[at]), entry.cells(), sample)
+    } else {
+      result.printed[at].size == 0
+    }
+  }
+
+  hiders = outline.hiders(sample)
+  Receipt {
+    printed: List.filled_by(hiders.size, at => {
+      if hiders[at] is none { print_entry(outline.entries[at], sample, width) } else { [] }
+    }),
+  }
+}
+
+// Whether each word that comes from an amount is all of that amount.
+pub spec fn has_whole_amounts(words: [Word], sample: Sample) -> Bool {
+  every word in words {
+    if word.field is some(field) and field.value_in(sample) is :amount(amount) {
+      word.chars == money.written(amount)
+    }
+  }
+}
+
+pub spec fn has_every_amount(words: [Word], cells: [Cell], sample: Sample) -> Bool {
+  every cell in cells {
+    if cell.field is some(field) and field.value_in(sample) is :amount(_) {
+      any word in words { word.field == field }
+    }
+  }
+}
+
+fn print_entry(entry: Entry, sample: Sample, width: Width) -> List<Line> {
+  claim every line in result { width_of(line.spans) <= width }
+  claim has_whole_amounts(words_of(result), sample)
+  claim has_every_amount(words_of(result), entry.cells(), sample)
+
+  match entry.part {
+    :row(row) => print_row(row, sample, width)
+    :divider =>
+      line.lay_out(text_words(List.filled(width, '-'), 0, none, false, width), :left, width)
+    :blank => [Line { spans: [] }]
+    :block(_) => []
+  }
+}
+
+pub fn print_row(row: Row, sample: Sample, width: Width) -> List<Line> {
+  claim every line in result { width_of(line.spans) <= width }
+  claim has_whole_amounts(words_of(result), sample)
+  claim has_every_amount(words_of(result), row.cells, sample)
+
+  var all = List<Word>()
+  for at, cell in row.cells {
+    invariant has_every_amount(all, row.cells[..at], sample)
+
+    all.append(cell_words(cell, at, sample, width))
+  }
+
+  line.lay_out(all, row.align, width)
+}
+
+// A field that has no value in the sample prints nothing, not even its label.
+fn cell_words(cell: Cell, at: Size, sample: Sample, width: Width) -> List<Word> {
+  claim every word in result { columns(word.chars) <= width }
+  claim has_whole_amounts(result, sample)
+  claim has_every_amount(result, [cell], sample)
+
+  label = text_words(cell.text.char_list(), at, none, false, width)
+  field = cell.field else return label
+  is_labeled = not label.is_empty()
+  value: List<Word> = match field.value_in(sample) {
+    :text(text) => text_words(text.char_list(), at, field, is_labeled, width)
+    :amount(amount) => [
+      Word {
+        chars: money.written(amount),
+        starts: if is_labeled { :value } else { :cell },
+        cell: at,
+        field,
+        leans_right: true,
+      },
+    ]
+    :absent => []
+  }
+
+  if value.is_empty() { [] } else { label + value }
+}
+
+fn text_words(
+  text: [Char],
+  cell: Size,
+  field: Field?,
+  follows_label: Bool,
+  width: Width,
+) -> List<Word> {
+  claim every word in result { columns(word.chars) <= width and word.field == field }
+
+  parts = words.split(text, width)
+  List.filled_by(parts.size, at => Word {
+    chars: parts[at],
+    starts: if at > 0 { :nothing } else if follows_label { :value } else { :cell },
+    cell,
+    field,
+    leans_right: follows_label,
+  })
+}

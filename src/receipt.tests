@@ -1,0 +1,86 @@
+import unicode
+import ./outline { Part }
+import ./sale { Sale }
+import ./sketch { nested, sample_named, samples, sketched }
+import ./starter
+
+fn text_lines(outline: Outline, sample: Sample, width: Width) -> List<Text> {
+  print(outline, sample, width).printed.flatten().map(each => Text.from_chars(each.chars()))
+}
+
+test "the starter's receipt for a tipped sale" {
+  expect text_lines(starter.first_outline, sample_named("Tipped credit, merchant copy"), 24) == [
+    "   THE OLD LIGHTHOUSE",
+    "   OYSTER BAR & GRILL",
+    "   1180 North Harbor",
+    "Boulevard, Port Townsend",
+    "------------------------",
+    "2027-01-09         21:47",
+    "Term               T0412",
+    "No.               004217",
+    "      CREDIT SALE",
+    "AMERICAN EXPRESS",
+    "****0005",
+    "Auth              A81C07",
+    "------------------------",
+    "Subtotal         $186.40",
+    "Tip               $37.28",
+    "TOTAL            $223.68",
+    "",
+    "   X_________________",
+    "   MARIA DA CONCEIÇÃO",
+    "      ALBUQUERQUE",
+    "     Merchant copy",
+  ]
+}
+
+test "a row is printed only if every block around it is" {
+  blocks = sketched(["?refund", "  a", "  ?merchant_copy", "    b", "  c", "?credit", "  d", "e"])
+  expect text_lines(blocks, sample_named("Refund, merchant copy"), 32) == ["a", "b", "c", "e"]
+  expect text_lines(blocks, sample_named("Refund, customer copy"), 32) == ["a", "c", "e"]
+  expect text_lines(blocks, sample_named("Small credit, merchant copy"), 32) == ["d", "e"]
+}
+
+test "a field with no value takes no room, and nor does its label" {
+  expect text_lines(sketched(["tip", "tip total"]), samples[0], 18) == ["TOTAL        $4.75"]
+
+  unapproved = Sample { ..samples[0], sale: Sale { ..samples[0].sale, approval_code: " " } }
+  expect text_lines(sketched(["approval_code"]), unapproved, 18).is_empty()
+}
+
+test "the widest amount fits whole on the narrowest paper" {
+  largest = Sample { ..samples[0], sale: Sale { ..samples[0].sale, total: -9_999_999_999.99 } }
+  expect text_lines(sketched(["total"]), largest, 18) == ["TOTAL", "-$9,999,999,999.99"]
+}
+
+test "no line is too wide" (parts: List<(u8, Part)>, sample: Sample, width: Width) {
+  for text in text_lines(nested(parts), sample, width) {
+    expect text.char_count() <= width and unicode.display_width(text) <= width
+  }
+}
+
+// This works from the printed text alone.
+test "a row prints all of its text, with each amount whole" (
+  row: Row,
+  sample: Sample,
+  width: Width,
+) {
+  lines = print_row(row, sample, width).map(each => Text.from_chars(each.chars()))
+  var expected = ""
+  for cell in row.cells {
+    value = if cell.field is some(field) { field.value_in(sample) } else { :absent }
+    if cell.field is none { expected += ink(cell.text) }
+    if value is :text(text) and not ink(text).is_empty() { expected += ink(cell.text) + ink(text) }
+    if value is :amount(amount) {
+      written = Text.from_chars(money.written(amount))
+      expect lines.any(each => each.words().has(written))
+      expected += ink(cell.text) + written
+    }
+  }
+
+  expect ink(lines.join("")) == expected
+}
+
+fn ink(text: Str) -> Text {
+  Text.from_chars(text.char_list().filter(char => not words.is_separator(char)))
+}

@@ -1,0 +1,51 @@
+// Helpers for tests, which write an outline as a sketch. That has a line for each entry, indented
+// by two spaces for each block around it:
+//
+//     date time     a row, where a word that isn't a field's name is a fixed text
+//     ?refund       a block
+//     -             a divider
+//     _             a blank line
+import ./field { Field }
+import ./outline { Cell, Entry, Outline, Part, Row }
+import ./sale { Condition, Sample, samples_of }
+import ./starter
+
+pub const samples = samples_of(starter.sales)
+
+pub fn sample_named(title: Str) -> Sample {
+  samples.first_where(sample => sample.title() == title) else panic("there's no such sample")
+}
+
+pub fn sketched(lines: [Str]) -> Outline {
+  Outline {
+    entries: lines.map(line => {
+      Entry { depth: (line.size - line.trim_start().size) / 2, part: part_of(line.trim_start()) }
+    }),
+  }
+}
+
+fn part_of(text: Str) -> Part {
+  if text == "-" { return :divider }
+  if text == "_" { return :blank }
+  if text.strip_prefix("?") is some(name) {
+    return :block(Condition.from_name(name) else panic("there's no such condition"))
+  }
+
+  cells = text.words().map(word => {
+    if Field.from_name(word) is some(field) { Cell.of(field) } else { Cell { text: word } }
+  })
+
+  :row(Row { align: :spread, cells })
+}
+
+// Makes an outline from generated parts, by lifting any that are too deep.
+pub fn nested(parts: [(u8, Part)]) -> Outline {
+  var entries = List<Entry>(), deepest = 0
+  for (wanted, part) in parts {
+    depth = min(Int(wanted), deepest)
+    entries.push(Entry { depth, part })
+    deepest = depth + Int(part is :block(_))
+  }
+
+  Outline { entries }
+}
