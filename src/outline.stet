@@ -26,6 +26,9 @@ fn is_well_nested(entries: [Entry]) -> Bool {
   }
 }
 
+// An entry, or one cell of a row.
+pub data Place { entry: Size, cell: Size? = none }
+
 pub fn Cell.of(field: Field) -> Cell { Cell { text: field.label, field } }
 
 pub fn Entry.cells(self) -> [Cell] {

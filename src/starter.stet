@@ -3,6 +3,7 @@ import ./field { Field }
 import ./line { Align }
 import ./outline { Cell, Entry, Outline, Row }
 import ./sale { Plan, Refund, Sale }
+import ./template { Template }
 
 const coffee = Sale {
   name: "Small credit",
@@ -114,3 +115,5 @@ pub const first_outline = Outline {
     row(0, :center, [:copy_name]),
   ],
 }
+
+pub const first_template = Template { width: 32, outline: first_outline, sales }

@@ -1,0 +1,122 @@
+// Draws as many receipts side by side as there's room for.
+import unicode
+import extra/term_ui as ui
+import extra/tui { Frame, Style }
+import ./app { App }
+import ./line { Line }
+import ./outline { Place }
+import ./paper
+import ./receipt { Receipt }
+import ./sale { Sample }
+import ./words { Width }
+
+const paper_style = Style { color: :numbered(16), background: :numbered(255) }
+const edge_style = Style { ..paper_style, color: :numbered(250) }
+const selected_style = Style { ..paper_style, background: :numbered(229), bold: true }
+const muted = Style { dim: true }
+
+// The columns that the paper's two edges take, and the gap before each receipt.
+const edges = 2
+const gap = 1
+
+// The columns that it takes to show one receipt.
+pub fn columns_for(width: Width) -> Size { gap + width + edges }
+
+data Card { sample_index: Size, width: Width }
+
+pub fn show(state: App) {
+  samples = state.template.samples()
+  ui.with_size((columns, _) => {
+    // A receipt that was clipped could show half of an amount, so it's shown whole or not at all.
+    if columns < columns_for(state.template.width) {
+      return ui.text("Widen the window to see paper of {state.template.width} characters.")
+    }
+
+    ui.label(
+      " Sample {state.sample_index + 1} of {samples.size}, by {state.comparison}",
+      style: muted,
+    )
+    ui.row(height: :fill, () => {
+      var room = columns
+      for card in cards(state) {
+        if columns_for(card.width) > room { break }
+        room -= columns_for(card.width)
+        ui.label("", width: :fixed(gap))
+        show_card(state, samples[card.sample_index], card.width)
+      }
+    })
+  })
+}
+
+// The chosen sample and width come first.
+fn cards(state: App) -> List<Card> {
+  chosen = Card { sample_index: state.sample_index, width: state.template.width }
+  var all = match state.comparison {
+    :sample =>
+      List.filled_by(state.template.samples().size, at => Card { ..chosen, sample_index: at })
+    :width => paper.widths_around(chosen.width).map(width => Card { ..chosen, width })
+  }
+
+  all.rotate_left(all.find(chosen) else panic("the chosen card is among them"))
+  all
+}
+
+fn show_card(state: App, sample: Sample, width: Width) {
+  printed = receipt.print(state.template.outline, sample, width)
+  ui.column(width: :fixed(width + edges), () => {
+    ui.label(sample.title(), style: Style { bold: true })
+    ui.label("{width} wide, {printed.line_count().with_noun("line", "lines")}", style: muted)
+    ui.canvas((edit frame) => draw_receipt(edit frame, printed, width, state.selected))
+  })
+}
+
+// A receipt that's too long for the frame is scrolled to the selected entry.
+fn draw_receipt(edit frame: Frame, receipt: Receipt, width: Width, selected: Place) {
+  line_count = receipt.line_count()
+  selected_line = receipt.printed.first_items(selected.entry).sum(lines => lines.size)
+  first = max(min(selected_line - frame.rows / 2, line_count - frame.rows), 0)
+
+  var row = -first
+  for entry, lines in receipt.printed {
+    for each in lines {
+      if 0 <= row < frame.rows {
+        draw_line(
+          edit frame,
+          row,
+          each,
+          width,
+          if entry == selected.entry { selected } else { none },
+        )
+      }
+
+      row += 1
+    }
+  }
+
+  if first > 0 { frame.put(width + 1, 0, "↑", paper_style) }
+  if row > frame.rows { frame.put(width + 1, frame.rows - 1, "↓", paper_style) }
+}
+
+fn draw_line(edit frame: Frame, row: Int, line: Line, width: Width, selected: Place?) {
+  is_row_selected = selected is some(place) and place.cell is none
+  style = if is_row_selected { selected_style } else { paper_style }
+  frame.put(
+    0,
+    row,
+    if selected is none { "│" } else { ">" },
+    if selected is none { edge_style } else { selected_style },
+  )
+  frame.put(1, row, unicode.pad_end(Text.from_chars(line.chars()), width), style)
+  frame.put(width + 1, row, "│", edge_style)
+
+  // The selected cell's words are drawn again, in their own style.
+  cell = selected?.cell else return
+  var column = 1
+  for span in line.spans {
+    if span.word.cell == cell {
+      frame.put(column + span.gap, row, Text.from_chars(span.word.chars), selected_style)
+    }
+
+    column += tui.display_width(Text.from_chars(span.chars()))
+  }
+}
