@@ -1,4 +1,5 @@
 // The state of the interface, and what the designer can do to it. There are no ports here.
+import ./moves { Changed, Direction }
 import ./outline { Entry, Place }
 import ./sale { Sample }
 import ./template { Template }
@@ -7,8 +8,13 @@ import ./words { Width }
 // What differs among the receipts that are previewed side by side.
 pub type Comparison = sample | width
 
+// A state that undo or redo can go back to.
+pub data Version { template: Frozen<Template>, selected: Place }
+
 pub data App {
   template: Frozen<Template>,
+  past: List<Version> = [],
+  future: List<Version> = [],
   // In an empty outline, this is entry 0.
   selected: Place = Place { entry: 0 },
   sample_index: Size = 0,
@@ -48,5 +54,54 @@ pub fn App.set_width(edit self, characters: Int) {
     return
   }
 
-  @template.edit_value(draft => draft.width = width)
+  @commit(Template { ..@template.value, width }, @selected)
+}
+
+pub fn App.move(edit self, direction: Direction) {
+  if @entries().is_empty() { return }
+  @apply(moves.move(@template.outline, @selected, direction) catch refusal {
+    @notice = refusal.message
+    return
+  })
+}
+
+pub fn App.split_off(edit self) {
+  if @entries().is_empty() { return }
+  @apply(moves.split_off(@template.outline, @selected) catch refusal {
+    @notice = refusal.message
+    return
+  })
+}
+
+fn App.apply(edit self, take changed: Changed) {
+  @commit(Template { ..@template.value, outline: changed.outline }, changed.selected)
+}
+
+// Every change to the template goes through here, so that it can be undone.
+fn App.commit(edit self, take template: Template, selected: Place) {
+  if template == @template.value {
+    @selected = selected
+    return
+  }
+
+  @past.push(@switch_to(Version { template: Frozen.of(template), selected }))
+  @future.clear()
+}
+
+pub fn App.undo(edit self) {
+  version = @past.pop() else return @notice.add("There's nothing to undo.")
+  @future.push(@switch_to(version))
+}
+
+pub fn App.redo(edit self) {
+  version = @future.pop() else return @notice.add("There's nothing to redo.")
+  @past.push(@switch_to(version))
+}
+
+// Returns the version that it replaces.
+fn App.switch_to(edit self, take version: Version) -> Version {
+  Version {
+    template: replace(edit @template, version.template),
+    selected: replace(edit @selected, version.selected),
+  }
 }

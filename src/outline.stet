@@ -35,6 +35,41 @@ pub fn Entry.cells(self) -> [Cell] {
   if @part is :row(row) { row.cells } else { [] }
 }
 
+pub fn Outline.has(self, place: Place) -> Bool {
+  entry = @entries.get(place.entry) else return false
+  if place.cell is some(cell) { cell < entry.cells().size } else { true }
+}
+
+// Returns the position that follows an entry and all that it holds.
+pub fn end_of(entries: [Entry], at: Size) -> Size {
+  held = entries[at + 1..]
+  at + 1 + (held.find_where(entry => entry.depth <= entries[at].depth) else held.size)
+}
+
+pub spec fn copies_of(cell: Cell, entries: [Entry]) -> Int {
+  entries.sum(entry => entry.cells().count(each => each == cell))
+}
+
+pub fn deepened(entries: [Entry], levels: Int) -> List<Entry> {
+  claim result.size == entries.size
+  claim every cell: Cell { copies_of(cell, result) == copies_of(cell, entries) }
+
+  entries.map(entry => Entry { ..entry, depth: entry.depth + levels })
+}
+
+// Replaces the cells of the row at that position. A row that's left with none is removed.
+pub fn with_cells(entries: [Entry], at: Size, take cells: List<Cell>) -> List<Entry> {
+  :row(row) = entries[at].part else panic("only a row has cells")
+  var changed = copy entries
+  if cells.is_empty() {
+    changed.remove(at)
+  } else {
+    changed[at].part = :row(Row { align: row.align, cells })
+  }
+
+  changed
+}
+
 // Whether this is a block that the sample doesn't print.
 pub fn Entry.is_closed_to(self, sample: Sample) -> Bool {
   @part is :block(condition) and not condition.holds_for(sample)

@@ -6,7 +6,7 @@
 //     -             a divider
 //     _             a blank line
 import ./field { Field }
-import ./outline { Cell, Entry, Outline, Part, Row }
+import ./outline { Cell, Entry, Outline, Part, Place, Row }
 import ./sale { Condition, Sample, samples_of }
 import ./starter
 
@@ -36,6 +36,33 @@ fn part_of(text: Str) -> Part {
   })
 
   :row(Row { align: :spread, cells })
+}
+
+// Draws an outline, with a > before the selected entry or a * before the selected cell.
+pub fn sketch_of(outline: Outline, selected: Place) -> List<Text> {
+  var lines = List<Text>()
+  for at, entry in outline.entries {
+    text: Text = match entry.part {
+      :divider => "-"
+      :blank => "_"
+      :block(condition) => "?{condition}"
+      :row(row) => List
+        .filled_by(row.cells.size, index => {
+          cell = row.cells[index]
+          mark(selected == Place { entry: at, cell: index }, "*")
+            + (cell.field?.name else cell.text)
+        })
+        .join(" ")
+    }
+
+    lines.push("  ".repeat(entry.depth) + mark(selected == Place { entry: at }, ">") + text)
+  }
+
+  lines
+}
+
+fn mark(is_selected: Bool, sign: Str) -> Text {
+  if is_selected { sign } else { "" }
 }
 
 // Makes an outline from generated parts, by lifting any that are too deep.

@@ -27,7 +27,7 @@ pub fn show(edit state: App) {
 
 fn status_line(state: App) {
   if state.notice.is_empty() {
-    ui.label("n sample  w width  v compare  q quit", style: Style { dim: true })
+    ui.label("HJKL move  u undo  n sample  w width  v compare  q quit", style: Style { dim: true })
   } else {
     ui.text(state.notice, style: Style { color: :yellow })
   }

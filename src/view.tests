@@ -71,6 +71,25 @@ test "the arrows select a row, and then its cells" {
   expect screen_after("jjjll").contains("[Date] »Time«")
 }
 
+test "the receipt is laid out again after every move" {
+  expect screen_after("jjjlL").contains(">08:15                 2027-01-09│")
+  expect screen_after("jjjllJ").contains(">08:15                 Term T0412│")
+  expect screen_after("jjjllo").contains(">08:15                           │")
+  expect screen_after("K").contains("That's already at the top.")
+}
+
+test "Shift and an arrow moves too" {
+  expect state_after("\x1b[1;2B\x1b[1;2B\x1b[1;2A").template == state_after("J").template
+  expect state_after("jjjl\x1b[1;2C").template == state_after("jjjlL").template
+}
+
+test "moves can be undone and redone" {
+  expect state_after("JJuu").template.value == starter.first_template
+  expect state_after("JJuuU").template == state_after("J").template
+  expect state_after("JJuuU").selected == Place { entry: 1 }
+  expect screen_after("JujJU").contains("There's nothing to redo.")
+}
+
 test "a screen of any size can be drawn" (columns: u8, rows: u8) {
   _ = screen_after("v", (Int(columns), Int(rows)))
 }

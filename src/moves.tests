@@ -1,0 +1,75 @@
+import ./outline { Part }
+import ./sketch { nested, sketch_of, sketched }
+
+const before = sketched(["a b", "?refund", "  c", "  d", "e"])
+
+fn moved(entry: Size, cell: Size?, direction: Direction) -> List<Text> {
+  changed = move(before, Place { entry, cell }, direction)
+  sketch_of(changed.outline, changed.selected)
+}
+
+test "a row passes a whole block, and a block takes its rows along" {
+  expect moved(0, none, :down) == ["?refund", "  c", "  d", ">a b", "e"]
+  expect moved(4, none, :up) == ["a b", ">e", "?refund", "  c", "  d"]
+  expect moved(1, none, :up) == [">?refund", "  c", "  d", "a b", "e"]
+  expect moved(1, none, :down) == ["a b", "e", ">?refund", "  c", "  d"]
+}
+
+test "a row steps out of its block at either end" {
+  expect moved(2, none, :down) == ["a b", "?refund", "  d", "  >c", "e"]
+  expect moved(2, none, :up) == ["a b", ">c", "?refund", "  d", "e"]
+  expect moved(3, none, :down) == ["a b", "?refund", "  c", ">d", "e"]
+}
+
+test "right nests, and left leaves the rest of the block behind" {
+  expect moved(4, none, :right) == ["a b", "?refund", "  c", "  d", "  >e"]
+  expect moved(2, none, :left) == ["a b", "?refund", "  d", ">c", "e"]
+}
+
+test "a cell moves within its row, and to other rows" {
+  expect moved(0, 0, :right) == ["b *a", "?refund", "  c", "  d", "e"]
+  expect moved(0, 0, :down) == ["b", "?refund", "  *a c", "  d", "e"]
+  expect moved(2, 0, :up) == ["a b *c", "?refund", "  d", "e"]
+  expect moved(3, 0, :down) == ["a b", "?refund", "  c", "*d e"]
+}
+
+test "a move with nowhere to go says why" {
+  expect moved(0, none, :up) fails :at_top
+  expect moved(4, none, :down) fails :at_bottom
+  expect moved(each(0, 1, 2, 3), none, :right) fails :no_block_above
+  expect moved(1, none, :left) fails :not_in_block
+  expect moved(0, 0, :left) fails :at_edge
+  expect moved(0, 1, :up) fails :no_row_above
+  expect moved(4, 0, :down) fails :no_row_below
+}
+
+test "a cell is split off into a row of its own" {
+  changed = split_off(before, Place { entry: 0, cell: 0 })
+  expect sketch_of(changed.outline, changed.selected) == ["b", ">a", "?refund", "  c", "  d", "e"]
+  expect split_off(before, Place { entry: 2, cell: 0 }) fails :not_shared
+}
+
+test "the selection follows what's moved" (
+  parts: List<(u8, Part)>,
+  at: u8,
+  cell: u8?,
+  direction: Direction,
+) {
+  start = nested(parts + [(u8(0), Part.blank)])
+  entry = at % start.entries.size
+  cells = start.entries[entry].cells()
+  place = Place {
+    entry,
+    cell: if cell is some(n) and cells.size > 0 { n % cells.size } else { none },
+  }
+
+  changed = move(start, place, direction) catch _ { return }
+  selected = changed.outline.entries[changed.selected.entry]
+  if place.cell is some(index) {
+    expect selected.cells()[changed.selected.cell else panic("a cell is selected")] == cells[index]
+  } else {
+    expect selected.part == start.entries[entry].part
+    expect end_of(changed.outline.entries, changed.selected.entry) - changed.selected.entry
+      == end_of(start.entries, entry) - entry
+  }
+}
