@@ -1,12 +1,18 @@
 // The state of the interface, and what the designer can do to it. There are no ports here.
+import ./edits
 import ./moves { Changed, Direction }
-import ./outline { Entry, Place }
-import ./sale { Sample }
+import ./outline { Cell, Entry, Part, Place }
+import ./sale { Condition, Sample }
 import ./template { Template }
 import ./words { Width }
 
 // What differs among the receipts that are previewed side by side.
 pub type Comparison = sample | width
+
+// Where a new cell goes.
+pub type Target = this_row | new_row
+
+pub type Dialog = add(Target) | add_text(Target) | edit_text | add_block | edit_block | help
 
 // A state that undo or redo can go back to.
 pub data Version { template: Frozen<Template>, selected: Place }
@@ -21,6 +27,10 @@ pub data App {
   comparison: Comparison = :sample,
   // What the last key did, or why it did nothing.
   notice: Text = "",
+  dialog: Dialog? = none,
+  // What's chosen in the dialog's list, or typed in its input.
+  choice: Size = 0,
+  typed: Text = "",
 }
 
 pub fn App.new(take template: Template) -> App { App { template: Frozen.of(template) } }
@@ -28,6 +38,13 @@ pub fn App.new(take template: Template) -> App { App { template: Frozen.of(templ
 pub fn App.entries(self) -> [Entry] { @template.outline.entries }
 
 pub fn App.sample(self) -> Sample { @template.samples()[@sample_index] }
+
+fn App.selected_part(self) -> Part? { @entries().get(@selected.entry)?.part }
+
+// A row has to be selected. As a whole, it stands for its first cell.
+pub fn App.selected_cell(self) -> Cell {
+  @entries()[@selected.entry].cells()[@selected.cell else 0]
+}
 
 pub fn App.select_entry(edit self, entry: Int) {
   if entry != @selected.entry and 0 <= entry < @entries().size { @selected = Place { entry } }
@@ -71,6 +88,62 @@ pub fn App.split_off(edit self) {
     @notice = refusal.message
     return
   })
+}
+
+pub fn App.open(edit self, dialog: Dialog, choice: Size = 0, typed: Str = "") {
+  @dialog = dialog
+  @choice = choice
+  @typed = typed
+}
+
+pub fn App.close(edit self) { @dialog = none }
+
+pub fn App.add_entry(edit self, part: Part) {
+  @apply(edits.add_entry(@template.outline, @selected, part))
+}
+
+pub fn App.add_cell(edit self, target: Target, cell: Cell) {
+  match target {
+    :this_row => @apply(edits.add_cell(@template.outline, @selected, cell))
+    :new_row => @add_entry(edits.row_of(cell))
+  }
+}
+
+pub fn App.add_block(edit self, condition: Condition) {
+  if @entries().is_empty() { return @add_entry(:block(condition)) }
+  @apply(edits.enclose(@template.outline, @selected.entry, condition))
+}
+
+pub fn App.dissolve_block(edit self) {
+  if @selected_part() is not some(:block(_)) { return @notice.add("Select a block first.") }
+  @apply(edits.dissolve(@template.outline, @selected.entry))
+}
+
+pub fn App.remove(edit self) {
+  if @entries().is_empty() { return }
+  @apply(edits.remove(@template.outline, @selected))
+  @notice = "Deleted. Press u to undo."
+}
+
+pub fn App.realign(edit self) {
+  if @selected_part() is not some(:row(_)) { return @notice.add("Select a row first.") }
+  @apply(edits.realign(@template.outline, @selected))
+}
+
+pub fn App.begin_editing(edit self) {
+  match @selected_part() {
+    some(:row(_)) => @open(:edit_text, typed: @selected_cell().text)
+    some(:block(condition)) => @open(:edit_block, Int(condition))
+    some(:divider) | some(:blank) | none => @notice = "There's nothing to edit there."
+  }
+}
+
+pub fn App.set_text(edit self, text: Str) {
+  @apply(edits.set_text(@template.outline, @selected, text))
+}
+
+pub fn App.set_condition(edit self, condition: Condition) {
+  @apply(edits.set_condition(@template.outline, @selected, condition))
 }
 
 fn App.apply(edit self, take changed: Changed) {

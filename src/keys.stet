@@ -4,15 +4,22 @@ import ./app { App }
 import ./paper
 
 pub table Command | key: Char | help: Str {
-  up              | 'k'       | "select the entry above (↑)"
-  down            | 'j'       | "select the entry below (↓)"
-  left            | 'h'       | "select the cell before, or the row (←)"
-  right           | 'l'       | "select the next cell (→)"
+  up              | 'k'       | "select above (↑)"
+  down            | 'j'       | "select below (↓)"
+  left            | 'h'       | "select cell before, or row (←)"
+  right           | 'l'       | "select next cell (→)"
   move_up         | 'K'       | "move up (Shift-↑)"
   move_down       | 'J'       | "move down (Shift-↓)"
-  move_left       | 'H'       | "move out of its block, or left (Shift-←)"
-  move_right      | 'L'       | "move into the block above, or right (Shift-→)"
+  move_left       | 'H'       | "move out, or left (Shift-←)"
+  move_right      | 'L'       | "move in, or right (Shift-→)"
   split_off       | 'o'       | "give the cell its own row"
+  add_cell        | 'f'       | "add a field or text to the row"
+  add_row         | 'r'       | "add a row, divider or blank"
+  add_block       | 'b'       | "put this in a new block"
+  dissolve_block  | 'B'       | "remove block, keep contents"
+  change          | 'e'       | "edit text or condition (Enter)"
+  realign         | 'a'       | "change the row's alignment"
+  remove          | 'x'       | "delete (Delete)"
   undo            | 'u'       | "undo"
   redo            | 'U'       | "redo"
   next_sample     | 'n'       | "next sample"
@@ -21,6 +28,7 @@ pub table Command | key: Char | help: Str {
   wider           | '+'       | "one character wider"
   narrower        | '-'       | "one character narrower"
   compare         | 'v'       | "compare samples or widths"
+  list_keys       | '?'       | "show these keys"
   quit            | 'q'       | "quit"
 }
 
@@ -30,6 +38,8 @@ pub fn handle(edit state: App) {
     if ui.is_pressed(:char(command.key)) { perform(edit state, command) }
   }
 
+  if ui.is_pressed(:enter) { perform(edit state, :change) }
+  if ui.is_pressed(:delete) { perform(edit state, :remove) }
   if ui.is_pressed(:left) { perform(edit state, :left) }
   if ui.is_pressed(:right) { perform(edit state, :right) }
   if ui.is_pressed(:up, mods: :shift) { perform(edit state, :move_up) }
@@ -50,6 +60,13 @@ fn perform(edit state: App, command: Command) {
     :move_left => state.move(:left)
     :move_right => state.move(:right)
     :split_off => state.split_off()
+    :add_cell => state.open(:add(:this_row))
+    :add_row => state.open(:add(:new_row))
+    :add_block => state.open(:add_block)
+    :dissolve_block => state.dissolve_block()
+    :change => state.begin_editing()
+    :realign => state.realign()
+    :remove => state.remove()
     :undo => state.undo()
     :redo => state.redo()
     :next_sample => state.step_sample(1)
@@ -58,6 +75,7 @@ fn perform(edit state: App, command: Command) {
     :wider => state.set_width(state.template.width + 1)
     :narrower => state.set_width(state.template.width - 1)
     :compare => state.switch_comparison()
+    :list_keys => state.open(:help)
     :quit => ui.quit()
   }
 }

@@ -10,7 +10,9 @@ const muted = Style { dim: true }
 
 pub fn show(edit state: App) {
   ui.panel("Outline", height: :fill, () => {
-    if state.entries().is_empty() { ui.text("The outline is empty.", style: muted) }
+    if state.entries().is_empty() {
+      ui.text("The outline is empty. Press r to add a row.", style: muted)
+    }
 
     hiders = state.template.outline.hiders(state.sample())
     selected = ui.list("outline", state.entries().size, state.selected.entry, at => {

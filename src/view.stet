@@ -2,6 +2,7 @@
 import extra/term_ui as ui
 import extra/tui { Style }
 import ./app { App }
+import ./dialogs
 import ./keys
 import ./outline_pane
 import ./preview
@@ -23,11 +24,14 @@ pub fn show(edit state: App) {
 
   status_line(state)
   keys.handle(edit state)
+  dialogs.show(edit state)
 }
 
 fn status_line(state: App) {
   if state.notice.is_empty() {
-    ui.label("HJKL move  u undo  n sample  w width  v compare  q quit", style: Style { dim: true })
+    ui.label("? keys  HJKL move  f field  r row  b block  n sample  w width  q quit", style: Style {
+      dim: true,
+    })
   } else {
     ui.text(state.notice, style: Style { color: :yellow })
   }

@@ -90,6 +90,55 @@ test "moves can be undone and redone" {
   expect screen_after("JujJU").contains("There's nothing to redo.")
 }
 
+test "a field is picked from a list" {
+  expect screen_after("f" + down.repeat(17)).contains("required for refunds")
+  expect screen_after("jjjjf" + "j".repeat(8) + "\r").contains(">Term T0412                  VISA│")
+  expect state_after("fj\x1b").template.value == starter.first_template
+}
+
+test "a text is typed into a new row, where letters aren't commands" {
+  expect screen_after("r\rquick exit\r").contains(">           quick exit           │")
+  expect state_after("r\r  \r").dialog == :add_text(:new_row)
+}
+
+test "a label is edited, and may be empty" {
+  expect screen_after("jjjje\x15Till\r").contains(">Till                       T0412│")
+  expect screen_after("jjjj\r\x15\r").contains(">T0412                           │")
+}
+
+test "a row in a new block is printed only for some sales" {
+  expect not screen_after("jbjj\r").contains("Mill St")
+    and screen_after("jbjj\rN").contains("Mill St")
+  expect screen_after("jbjj\rekk\r").contains("Mill St")
+  expect state_after("jbjj\rB").template.value == starter.first_template
+}
+
+test "an empty outline can be built up again" {
+  emptied = "x".repeat(30)
+  expect screen_after(emptied + "KJHLoaeBlj").contains("The outline is empty.")
+  expect screen_after(emptied + "b\rfj\r").contains("│ [Merchant name]")
+}
+
+test "? lists every key" {
+  screen = screen_after("?")
+  expect keys.Command.all.all(command => screen.contains(command.help))
+}
+
+test "no keys or clicks lose the selection, and undo goes all the way back" (choices: List<u8>) {
+  var driver = start()
+  _ = driver.press("")
+  for choice in choices.first_items(60) {
+    events = driver.session.active_events()
+    driver.session.send_event(events[choice % events.size])
+    _ = driver.press("")
+    expect driver.state.entries().is_empty()
+      or driver.state.template.outline.has(driver.state.selected)
+  }
+
+  while not driver.state.past.is_empty() { driver.state.undo() }
+  expect driver.state.template.value == starter.first_template
+}
+
 test "a screen of any size can be drawn" (columns: u8, rows: u8) {
-  _ = screen_after("v", (Int(columns), Int(rows)))
+  _ = screen_after(each("v", "f", "?"), (Int(columns), Int(rows)))
 }

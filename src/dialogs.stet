@@ -1,0 +1,135 @@
+// The dialogs, of which one at most is open.
+import extra/term_ui as ui
+import extra/tui { Style }
+import ./app { App, Dialog, Target }
+import ./field { Field }
+import ./keys { Command }
+import ./outline { Cell }
+import ./sale { Condition }
+import ./words
+
+const muted = Style { dim: true }
+
+pub fn show(edit state: App) {
+  dialog = state.dialog else return
+  ui.dialog("{dialog}", title(state, dialog), width: :fixed(74), () => {
+    if ui.is_pressed(:escape) { state.close() }
+    match dialog {
+      :add(target) => add(edit state, target)
+      :add_text(target) => if prompt(edit state, may_be_blank: false) {
+        state.add_cell(target, Cell { text: state.typed })
+      }
+      :edit_text => if prompt(edit state, may_be_blank: state.selected_cell().field is not none) {
+        state.set_text(state.typed)
+      }
+      :add_block => if pick_condition(edit state) is some(condition) { state.add_block(condition) }
+      :edit_block => if pick_condition(edit state) is some(condition) {
+        state.set_condition(condition)
+      }
+      :help => help()
+    }
+  })
+}
+
+fn title(state: App, dialog: Dialog) -> Text {
+  match dialog {
+    :add(:this_row) => "Add to this row"
+    :add(:new_row) => "Add a row"
+    :add_text(_) => "New text"
+    :edit_text => if state.selected_cell().field is some(field) {
+      "Label for {field.title}"
+    } else {
+      "Text"
+    }
+    :add_block => "Print this only…"
+    :edit_block => "Print this block only…"
+    :help => "Keys"
+  }
+}
+
+// A list of choices, each with a remark. At Enter, it closes the dialog and returns the choice.
+fn pick(edit state: App, count: Size, item: fn(Size) -> (Text, Text)) -> Size? {
+  state.choice = ui.list(
+    "choices",
+    count,
+    state.choice,
+    height: :fixed(min(count, 14)),
+    at => ui.row(gap: 2, () => {
+      (name, remark) = item(at)
+      ui.label(name, width: :fill)
+      ui.label(remark, style: muted)
+    }),
+  )
+
+  ui.label("Enter choose  Esc close", style: muted)
+  if ui.is_pressed(:char('j')) and state.choice + 1 < count { state.choice += 1 }
+  if ui.is_pressed(:char('k')) and state.choice > 0 { state.choice -= 1 }
+  if not ui.is_pressed(:enter) { return none }
+  state.close()
+  state.choice
+}
+
+// An input. At Enter, it closes the dialog and returns true.
+fn prompt(edit state: App, may_be_blank: Bool) -> Bool {
+  is_entered = ui.text_input("typed", edit state.typed)
+  is_acceptable = may_be_blank or not state.typed.chars.all(char => words.is_separator(char))
+  ui.label(
+    if is_acceptable { "Enter accept  Esc close" } else { "Type something  Esc close" },
+    style: muted,
+  )
+  if is_entered and is_acceptable { state.close() }
+  is_entered and is_acceptable
+}
+
+fn pick_condition(edit state: App) -> Condition? {
+  samples = state.template.samples()
+  choice = try pick(edit state, Condition.all.size, at => {
+    condition = Condition.all[at]
+    (
+      "{condition.title}",
+      "{samples.count(sample => condition.holds_for(sample))} of {samples.size} samples",
+    )
+  })
+
+  Condition.all[choice]
+}
+
+type Addition = text | divider | blank | field(Field)
+
+fn add(edit state: App, target: Target) {
+  var additions: List<Addition> = if target is :new_row {
+    [:text, :divider, :blank]
+  } else {
+    [:text]
+  }
+
+  for field in Field.all { additions.push(:field(field)) }
+
+  choice = pick(edit state, additions.size, at => match additions[at] {
+    :text => ("Fixed text…", "")
+    :divider => ("Divider", "")
+    :blank => ("Blank line", "")
+    :field(field) => ("[{field.title}]", "{field.need.title}")
+  })
+
+  match additions[choice else return] {
+    :text => state.open(:add_text(target))
+    :divider => state.add_entry(:divider)
+    :blank => state.add_entry(:blank)
+    :field(field) => state.add_cell(target, Cell.of(field))
+  }
+}
+
+fn help() {
+  ui.row(
+    gap: 2,
+    () => for half in Command.all.chunks(Command.all.size.ceil_div(2)) {
+      ui.column(
+        width: :fill,
+        () => for command in half { ui.label("{command.key}  {command.help}") },
+      )
+    },
+  )
+
+  ui.label("Esc close", style: muted)
+}
