@@ -2,6 +2,8 @@
 import ./edits
 import ./moves { Changed, Direction }
 import ./outline { Cell, Entry, Part, Place }
+import ./required { Cause, Flag }
+import ./review { Review }
 import ./sale { Condition, Sample }
 import ./template { Template }
 import ./words { Width }
@@ -12,28 +14,33 @@ pub type Comparison = sample | width
 // Where a new cell goes.
 pub type Target = this_row | new_row
 
-pub type Dialog = add(Target) | add_text(Target) | edit_text | add_block | edit_block | help
+pub type Dialog = add(Target) | add_text(Target) | edit_text | add_block | edit_block | flags | help
 
 // A state that undo or redo can go back to.
 pub data Version { template: Frozen<Template>, selected: Place }
 
-pub data App {
-  template: Frozen<Template>,
-  past: List<Version> = [],
+pub type App {
+  pub readonly template: Frozen<Template>,
+  pub readonly review: Frozen<Review>,
+  pub readonly past: List<Version> = [],
   future: List<Version> = [],
   // In an empty outline, this is entry 0.
-  selected: Place = Place { entry: 0 },
-  sample_index: Size = 0,
-  comparison: Comparison = :sample,
+  pub readonly selected: Place = Place { entry: 0 },
+  pub readonly sample_index: Size = 0,
+  pub readonly comparison: Comparison = :sample,
   // What the last key did, or why it did nothing.
-  notice: Text = "",
-  dialog: Dialog? = none,
+  pub notice: Text = "",
+  pub readonly dialog: Dialog? = none,
   // What's chosen in the dialog's list, or typed in its input.
-  choice: Size = 0,
-  typed: Text = "",
+  pub choice: Size = 0,
+  pub typed: Text = "",
 }
+  // The review is never out of date.
+  claim @review.value == review.of(@template)
 
-pub fn App.new(take template: Template) -> App { App { template: Frozen.of(template) } }
+pub fn App.new(take template: Template) -> App {
+  App { review: Frozen.of(review.of(template)), template: Frozen.of(template) }
+}
 
 pub fn App.entries(self) -> [Entry] { @template.outline.entries }
 
@@ -146,6 +153,25 @@ pub fn App.set_condition(edit self, condition: Condition) {
   @apply(edits.set_condition(@template.outline, @selected, condition))
 }
 
+// Explains a flag by the first sample that lacks its field.
+pub fn App.cause_of(self, flag: Flag) -> Cause {
+  required.cause(@template.outline, @template.samples()[flag.samples[0]], flag.field)
+}
+
+pub fn App.list_flags(edit self) {
+  if @review.flags.is_empty() { @notice = "No required field is missing." } else { @open(:flags) }
+}
+
+// Previews a sample that lacks the field, and selects the field if it's in the outline.
+pub fn App.go_to(edit self, flag: Flag) {
+  @sample_index = flag.samples[0]
+  if @cause_of(flag).place() is some(place) {
+    @selected = place
+  } else {
+    @notice = "Press f or r to add {flag.field.title}."
+  }
+}
+
 fn App.apply(edit self, take changed: Changed) {
   @commit(Template { ..@template.value, outline: changed.outline }, changed.selected)
 }
@@ -173,6 +199,7 @@ pub fn App.redo(edit self) {
 
 // Returns the version that it replaces.
 fn App.switch_to(edit self, take version: Version) -> Version {
+  @review = Frozen.of(review.of(version.template))
   Version {
     template: replace(edit @template, version.template),
     selected: replace(edit @selected, version.selected),

@@ -5,6 +5,7 @@ import ./app { App, Dialog, Target }
 import ./field { Field }
 import ./keys { Command }
 import ./outline { Cell }
+import ./review_panes
 import ./sale { Condition }
 import ./words
 
@@ -26,6 +27,7 @@ pub fn show(edit state: App) {
       :edit_block => if pick_condition(edit state) is some(condition) {
         state.set_condition(condition)
       }
+      :flags => flags(edit state)
       :help => help()
     }
   })
@@ -43,6 +45,7 @@ fn title(state: App, dialog: Dialog) -> Text {
     }
     :add_block => "Print this only…"
     :edit_block => "Print this block only…"
+    :flags => "Required fields that are missing"
     :help => "Keys"
   }
 }
@@ -117,6 +120,14 @@ fn add(edit state: App, target: Target) {
     :divider => state.add_entry(:divider)
     :blank => state.add_entry(:blank)
     :field(field) => state.add_cell(target, Cell.of(field))
+  }
+}
+
+fn flags(edit state: App) {
+  found = copy state.review.flags
+  lines = found.map(flag => review_panes.describe(state, flag))
+  if pick(edit state, found.size, at => (lines[at], "")) is some(choice) {
+    state.go_to(found[choice])
   }
 }
 

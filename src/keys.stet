@@ -22,6 +22,7 @@ pub table Command | key: Char | help: Str {
   remove          | 'x'       | "delete (Delete)"
   undo            | 'u'       | "undo"
   redo            | 'U'       | "redo"
+  list_flags      | '!'       | "go to a missing field"
   next_sample     | 'n'       | "next sample"
   previous_sample | 'N'       | "previous sample"
   next_width      | 'w'       | "next standard width"
@@ -69,6 +70,7 @@ fn perform(edit state: App, command: Command) {
     :remove => state.remove()
     :undo => state.undo()
     :redo => state.redo()
+    :list_flags => state.list_flags()
     :next_sample => state.step_sample(1)
     :previous_sample => state.step_sample(-1)
     :next_width => state.set_width(paper.next_width(state.template.width))

@@ -3,9 +3,11 @@ import extra/term_ui as ui
 import extra/tui { Run, Style }
 import ./app { App }
 import ./outline { Cell, Entry }
+import ./required { Flag }
 
 const block_style = Style { color: :magenta, bold: true }
 const selected_cell_style = Style { color: :yellow, bold: true, underline: true }
+const flag_style = Style { color: :red, bold: true }
 const muted = Style { dim: true }
 
 pub fn show(edit state: App) {
@@ -17,7 +19,12 @@ pub fn show(edit state: App) {
     hiders = state.template.outline.hiders(state.sample())
     selected = ui.list("outline", state.entries().size, state.selected.entry, at => {
       selected_cell = if at == state.selected.entry { state.selected.cell } else { none }
-      show_entry(state.entries()[at], selected_cell, is_hidden: hiders[at] is not none)
+      show_entry(
+        state.entries()[at],
+        selected_cell,
+        state.review.flags,
+        is_hidden: hiders[at] is not none,
+      )
     })
 
     state.select_entry(selected)
@@ -25,7 +32,7 @@ pub fn show(edit state: App) {
 }
 
 // An entry that the previewed sample doesn't print is dimmed.
-fn show_entry(entry: Entry, selected_cell: Size?, is_hidden: Bool) {
+fn show_entry(entry: Entry, selected_cell: Size?, flags: [Flag], is_hidden: Bool) {
   ui.row(style: Style { dim: is_hidden }, () => {
     ui.label(
       "│ ".repeat(entry.depth),
@@ -37,22 +44,27 @@ fn show_entry(entry: Entry, selected_cell: Size?, is_hidden: Bool) {
       :divider => ui.label("------------")
       :blank => ui.label("(blank line)")
       :row(row) => {
-        ui.styled_text(cell_runs(row.cells, selected_cell), width: :fill)
+        ui.styled_text(cell_runs(row.cells, selected_cell, flags), width: :fill)
         ui.label(" {row.align}", style: muted)
       }
     }
   })
 }
 
-fn cell_runs(cells: [Cell], selected: Size?) -> List<Run> {
+fn cell_runs(cells: [Cell], selected: Size?, flags: [Flag]) -> List<Run> {
   var runs = List<Run>()
   for at, cell in cells {
     if at > 0 { runs.push(Run { text: " " }) }
+    if flags.any(flag => cell.field == flag.field) {
+      runs.push(Run { text: "✗", style: flag_style })
+    }
+
+    name = cell_name(cell)
     runs.push(
       if at == selected {
-        Run { text: "»{cell_name(cell)}«", style: selected_cell_style }
+        Run { text: "»{name}«", style: selected_cell_style }
       } else {
-        Run { text: if cell.field is none { cell_name(cell) } else { "[{cell_name(cell)}]" } }
+        Run { text: if cell.field is none { name } else { "[{name}]" } }
       }
     )
   }

@@ -13,6 +13,7 @@ import ./words { Width }
 const paper_style = Style { color: :numbered(16), background: :numbered(255) }
 const edge_style = Style { ..paper_style, color: :numbered(250) }
 const selected_style = Style { ..paper_style, background: :numbered(229), bold: true }
+const flag_style = Style { color: :red, bold: true }
 const muted = Style { dim: true }
 
 // The columns that the paper's two edges take, and the gap before each receipt.
@@ -42,7 +43,7 @@ pub fn show(state: App) {
         if columns_for(card.width) > room { break }
         room -= columns_for(card.width)
         ui.label("", width: :fixed(gap))
-        show_card(state, samples[card.sample_index], card.width)
+        show_card(state, samples[card.sample_index], card)
       }
     })
   })
@@ -61,11 +62,20 @@ fn cards(state: App) -> List<Card> {
   all
 }
 
-fn show_card(state: App, sample: Sample, width: Width) {
+fn show_card(state: App, sample: Sample, card: Card) {
+  width = card.width
+  missing = state.review.flags.filter(flag => flag.samples.has(card.sample_index))
   printed = receipt.print(state.template.outline, sample, width)
   ui.column(width: :fixed(width + edges), () => {
     ui.label(sample.title(), style: Style { bold: true })
     ui.label("{width} wide, {printed.line_count().with_noun("line", "lines")}", style: muted)
+    if not missing.is_empty() {
+      ui.label(
+        "✗ Missing {missing.map(flag => "{flag.field.title}").join(", ")}",
+        style: flag_style,
+      )
+    }
+
     ui.canvas((edit frame) => draw_receipt(edit frame, printed, width, state.selected))
   })
 }

@@ -6,6 +6,7 @@ import ./dialogs
 import ./keys
 import ./outline_pane
 import ./preview
+import ./review_panes
 
 // The outline gives up columns to the preview, as far as this.
 const narrowest_outline = 24
@@ -17,6 +18,7 @@ pub fn show(edit state: App) {
     beside_preview = columns - preview.columns_for(state.template.width)
     ui.column(width: :fixed(beside_preview.clamp(narrowest_outline, widest_outline)), () => {
       outline_pane.show(edit state)
+      review_panes.checks(state)
     })
 
     preview.show(state)

@@ -116,7 +116,26 @@ test "a row in a new block is printed only for some sales" {
 test "an empty outline can be built up again" {
   emptied = "x".repeat(30)
   expect screen_after(emptied + "KJHLoaeBlj").contains("The outline is empty.")
-  expect screen_after(emptied + "b\rfj\r").contains("│ [Merchant name]")
+  expect screen_after(emptied + "b\rfj\r").contains("│ ✗[Merchant name]")
+}
+
+const to_total = "j".repeat(15)
+
+test "a required field that slips into a block is flagged at once" {
+  expect screen_after("").contains("No required field is missing")
+  screen = screen_after(to_total + "L")
+  expect screen.contains("✗ Total is missing from 8 samples: inside")
+    and screen.contains(`"If tipped"`)
+  expect screen.contains("│ ✗[Total]") and screen.contains("✗ Missing Total")
+  expect not screen_after(to_total + "Lnn").contains("✗ Missing Total")
+  expect screen_after(to_total + "Lu").contains("No required field is missing")
+}
+
+test "! goes to a flagged field, and to a sample that lacks it" {
+  state = state_after(to_total + "bjjj\rkkkk!\r")
+  expect state.selected == Place { entry: 16, cell: 0 } and state.sample_index == 8
+  expect screen_after("x!\r").contains("Press f or r to add Merchant name.")
+  expect screen_after("x".repeat(30)).contains("✗ 12 more")
 }
 
 test "? lists every key" {

@@ -1,0 +1,63 @@
+import ./outline { Part }
+import ./sale { Sale }
+import ./sketch { nested, samples, sketched }
+import ./starter
+
+// Returns the samples that are flagged for the field.
+fn lacking(field: Field, lines: [Str]) -> List<Size> {
+  flags(sketched(lines), samples, 32).first_where(flag => flag.field == field)?.samples else []
+}
+
+test "the starter has every required field" (width: Width) {
+  expect flags(starter.first_outline, samples, width).is_empty()
+}
+
+test "a field inside the wrong condition is flagged for just the samples that lose it" {
+  expect lacking(:total, ["?not_refund", "  total"]) == [8, 9]
+  expect lacking(:signature, ["?customer_copy", "  signature"]) == [3, 7, 9]
+  expect lacking(:installment_count, ["?installments", "  ?signed", "    installment_count"])
+    == [4, 5]
+}
+
+test "a field may be in the right condition, or in several that cover every sample" {
+  expect lacking(:original_receipt, ["?refund", "  original_receipt"]).is_empty()
+  expect lacking(:total, ["?refund", "  total", "?not_refund", "  total"]).is_empty()
+}
+
+test "a text that looks like the field doesn't count, and an optional field is never flagged" {
+  expect lacking(:total, ["TOTAL $4.75"]).size == 10
+  expect lacking(:tip, []).is_empty()
+}
+
+test "a flag has a cause" {
+  hidden = sketched(["?merchant_copy", "  ?refund", "    date total"])
+  expect cause(hidden, samples[0], :total) == :inside(Place { entry: 2, cell: 1 }, :merchant_copy)
+  expect cause(hidden, samples[1], :total) == :inside(Place { entry: 2, cell: 1 }, :refund)
+  expect cause(hidden, samples[0], :time) == :not_in_outline
+
+  undated = Sample { ..samples[9], sale: Sale { ..samples[9].sale, date: " " } }
+  expect flags(hidden, [undated], 32).has(Flag { field: :date, samples: [0] })
+  expect cause(hidden, undated, :date) == :no_value(Place { entry: 2, cell: 0 })
+}
+
+// The model looks only at the outline, and walks up from each row through the blocks around it.
+test "flags match a plain model" (parts: List<(u8, Part)>, field: Field) {
+  entries = nested(parts).entries
+  found = flags(Outline { entries }, samples, 24)
+  for index, sample in samples {
+    var is_reached = false
+    for at, entry in entries {
+      var depth = entry.depth, is_open = true
+      for above in reverse entries[..at] {
+        if above.depth >= depth { continue }
+        depth = above.depth
+        if above.part is :block(condition) and not condition.holds_for(sample) { is_open = false }
+      }
+
+      if is_open and entry.cells().any(cell => cell.field == field) { is_reached = true }
+    }
+
+    expect found.any(flag => flag.field == field and flag.samples.has(index))
+      == (field.is_required_in(sample) and not is_reached)
+  }
+}
