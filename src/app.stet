@@ -14,7 +14,16 @@ pub type Comparison = sample | width
 // Where a new cell goes.
 pub type Target = this_row | new_row
 
-pub type Dialog = add(Target) | add_text(Target) | edit_text | add_block | edit_block | flags | help
+pub type Dialog =
+  | add(Target)
+  | add_text(Target)
+  | edit_text
+  | add_block
+  | edit_block
+  | flags
+  | mix
+  | share(Size)
+  | help
 
 // A state that undo or redo can go back to.
 pub data Version { template: Frozen<Template>, selected: Place }
@@ -170,6 +179,12 @@ pub fn App.go_to(edit self, flag: Flag) {
   } else {
     @notice = "Press f or r to add {flag.field.title}."
   }
+}
+
+pub fn App.set_share(edit self, sale_index: Size, share: u32) {
+  var changed = copy @template.value
+  changed.sales[sale_index].share = share
+  @commit(changed, @selected)
 }
 
 fn App.apply(edit self, take changed: Changed) {

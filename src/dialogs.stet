@@ -17,10 +17,13 @@ pub fn show(edit state: App) {
     if ui.is_pressed(:escape) { state.close() }
     match dialog {
       :add(target) => add(edit state, target)
-      :add_text(target) => if prompt(edit state, may_be_blank: false) {
+      :add_text(target) => if prompt_for_text(edit state, may_be_blank: false) {
         state.add_cell(target, Cell { text: state.typed })
       }
-      :edit_text => if prompt(edit state, may_be_blank: state.selected_cell().field is not none) {
+      :edit_text => if prompt_for_text(
+        edit state,
+        may_be_blank: state.selected_cell().field is not none,
+      ) {
         state.set_text(state.typed)
       }
       :add_block => if pick_condition(edit state) is some(condition) { state.add_block(condition) }
@@ -28,6 +31,8 @@ pub fn show(edit state: App) {
         state.set_condition(condition)
       }
       :flags => flags(edit state)
+      :mix => mix(edit state)
+      :share(sale_index) => share(edit state, sale_index)
       :help => help()
     }
   })
@@ -46,6 +51,8 @@ fn title(state: App, dialog: Dialog) -> Text {
     :add_block => "Print this only…"
     :edit_block => "Print this block only…"
     :flags => "Required fields that are missing"
+    :mix => "The mix of sales"
+    :share(sale_index) => "How many sales like {state.template.sales[sale_index].name}?"
     :help => "Keys"
   }
 }
@@ -72,16 +79,25 @@ fn pick(edit state: App, count: Size, item: fn(Size) -> (Text, Text)) -> Size? {
   state.choice
 }
 
-// An input. At Enter, it closes the dialog and returns true.
-fn prompt(edit state: App, may_be_blank: Bool) -> Bool {
+// An input. At Enter, it closes the dialog and returns true, unless there's an objection to show.
+fn prompt(edit state: App, objection: fn(Str) -> Str?) -> Bool {
   is_entered = ui.text_input("typed", edit state.typed)
-  is_acceptable = may_be_blank or not state.typed.chars.all(char => words.is_separator(char))
-  ui.label(
-    if is_acceptable { "Enter accept  Esc close" } else { "Type something  Esc close" },
-    style: muted,
-  )
-  if is_entered and is_acceptable { state.close() }
-  is_entered and is_acceptable
+  problem = objection(state.typed)
+  ui.label("{problem else "Enter accept"}  Esc close", style: muted)
+  if not is_entered or problem is not none { return false }
+  state.close()
+  true
+}
+
+// A label may be blank, but a fixed text that's blank would print nothing.
+fn prompt_for_text(edit state: App, may_be_blank: Bool) -> Bool {
+  prompt(edit state, typed => {
+    if may_be_blank or not typed.chars.all(char => words.is_separator(char)) {
+      none
+    } else {
+      "Type something."
+    }
+  })
 }
 
 fn pick_condition(edit state: App) -> Condition? {
@@ -130,6 +146,30 @@ fn flags(edit state: App) {
     state.go_to(found[choice])
   }
 }
+
+fn mix(edit state: App) {
+  sales = copy state.template.sales
+  total = sales.sum(sale => Int(sale.share)).with_commas()
+  choice = pick(
+    edit state,
+    sales.size,
+    at => (sales[at].name, "{Int(sales[at].share).with_commas()} of {total} sales"),
+  )
+  if choice is some(at) { state.open(:share(at), typed: "{sales[at].share}") }
+}
+
+fn share(edit state: App, sale_index: Size) {
+  is_entered = prompt(edit state, typed => {
+    if parse_share(typed) is none { "Type a number from 0 to 4294967295." } else { none }
+  })
+
+  if is_entered and parse_share(state.typed) is some(count) {
+    state.set_share(sale_index, count)
+    state.open(:mix, sale_index)
+  }
+}
+
+fn parse_share(typed: Str) -> u32? { u32.of(try typed.trim().to_int()) }
 
 fn help() {
   ui.row(

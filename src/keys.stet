@@ -23,6 +23,7 @@ pub table Command | key: Char | help: Str {
   undo            | 'u'       | "undo"
   redo            | 'U'       | "redo"
   list_flags      | '!'       | "go to a missing field"
+  mix             | 'm'       | "change the mix of sales"
   next_sample     | 'n'       | "next sample"
   previous_sample | 'N'       | "previous sample"
   next_width      | 'w'       | "next standard width"
@@ -71,6 +72,7 @@ fn perform(edit state: App, command: Command) {
     :undo => state.undo()
     :redo => state.redo()
     :list_flags => state.list_flags()
+    :mix => state.open(:mix)
     :next_sample => state.step_sample(1)
     :previous_sample => state.step_sample(-1)
     :next_width => state.set_width(paper.next_width(state.template.width))

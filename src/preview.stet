@@ -68,7 +68,12 @@ fn show_card(state: App, sample: Sample, card: Card) {
   printed = receipt.print(state.template.outline, sample, width)
   ui.column(width: :fixed(width + edges), () => {
     ui.label(sample.title(), style: Style { bold: true })
-    ui.label("{width} wide, {printed.line_count().with_noun("line", "lines")}", style: muted)
+    line_count = printed.line_count()
+    millimeters = (paper.receipt_length(line_count) + 500) / 1000
+    ui.label(
+      "{width} wide, {line_count.with_noun("line", "lines")}, {millimeters} mm",
+      style: muted,
+    )
     if not missing.is_empty() {
       ui.label(
         "✗ Missing {missing.map(flag => "{flag.field.title}").join(", ")}",

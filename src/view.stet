@@ -19,6 +19,7 @@ pub fn show(edit state: App) {
     ui.column(width: :fixed(beside_preview.clamp(narrowest_outline, widest_outline)), () => {
       outline_pane.show(edit state)
       review_panes.checks(state)
+      review_panes.paper_use(state)
     })
 
     preview.show(state)

@@ -138,6 +138,22 @@ test "! goes to a flagged field, and to a sample that lacks it" {
   expect screen_after("x".repeat(30)).contains("✗ 12 more")
 }
 
+test "paper use follows the outline" {
+  expect screen_after("").contains("32 wide: 136.4 m")
+    and screen_after("").contains("13 lines, 64 mm")
+  expect screen_after("rjj\r").contains("32 wide: 143.9 m")
+}
+
+test "paper use follows the mix of sales" {
+  expect screen_after("m\r\x1560\r").contains("60 of 500 sales")
+  expect screen_after("m\r\x15-1\r").contains("Type a number")
+
+  // These leave only the refund, whose two copies have 14 and 16 lines.
+  emptied = "m" + "\r\x150\rj".repeat(4)
+  expect screen_after(emptied + "\x1b").contains("32 wide: 142.5 m")
+  expect screen_after(emptied + "\r\x150\r\x1b").contains("32 wide: no sales")
+}
+
 test "? lists every key" {
   screen = screen_after("?")
   expect keys.Command.all.all(command => screen.contains(command.help))
