@@ -1,4 +1,5 @@
 // The state of the interface, and what the designer can do to it. There are no ports here.
+import ./combine
 import ./edits
 import ./moves { Changed, Direction }
 import ./outline { Cell, Entry, Part, Place }
@@ -21,6 +22,7 @@ pub type Dialog =
   | add_block
   | edit_block
   | flags
+  | offers
   | mix
   | share(Size)
   | help
@@ -179,6 +181,24 @@ pub fn App.go_to(edit self, flag: Flag) {
   } else {
     @notice = "Press f or r to add {flag.field.title}."
   }
+}
+
+pub fn App.is_offered(self, entry: Size) -> Bool {
+  @review.offers.any(offer => offer.entry == entry)
+}
+
+// The list starts at the selected row's offer, or else the next one below it.
+pub fn App.list_offers(edit self) {
+  if @review.offers.is_empty() {
+    return @notice.add("No two rows fit on one line in every sample.")
+  }
+
+  @open(:offers, @review.offers.find_where(offer => offer.entry >= @selected.entry) else 0)
+}
+
+pub fn App.accept_offer(edit self, index: Size) {
+  entry = @review.offers[index].entry
+  @apply(Changed { outline: combine.combined(@template.outline, entry), selected: Place { entry } })
 }
 
 pub fn App.set_share(edit self, sale_index: Size, share: u32) {

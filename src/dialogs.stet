@@ -5,6 +5,7 @@ import ./app { App, Dialog, Target }
 import ./field { Field }
 import ./keys { Command }
 import ./outline { Cell }
+import ./paper
 import ./review_panes
 import ./sale { Condition }
 import ./words
@@ -31,6 +32,7 @@ pub fn show(edit state: App) {
         state.set_condition(condition)
       }
       :flags => flags(edit state)
+      :offers => offers(edit state)
       :mix => mix(edit state)
       :share(sale_index) => share(edit state, sale_index)
       :help => help()
@@ -51,6 +53,7 @@ fn title(state: App, dialog: Dialog) -> Text {
     :add_block => "Print this only…"
     :edit_block => "Print this block only…"
     :flags => "Required fields that are missing"
+    :offers => "Rows that fit on one line of {state.template.width} in every sample"
     :mix => "The mix of sales"
     :share(sale_index) => "How many sales like {state.template.sales[sale_index].name}?"
     :help => "Keys"
@@ -145,6 +148,17 @@ fn flags(edit state: App) {
   if pick(edit state, found.size, at => (lines[at], "")) is some(choice) {
     state.go_to(found[choice])
   }
+}
+
+fn offers(edit state: App) {
+  items = state.review.offers.map(offer => {
+    rows = state.entries()[offer.entry..offer.entry + 2]
+    names = rows.map(row => row.cells().map(cell => cell.name()).join(", "))
+    saving: Text = if offer.saving is none { "" } else { "saves {paper.in_meters(offer.saving)}" }
+    (names.join(" + "), saving)
+  })
+
+  if pick(edit state, items.size, at => items[at]) is some(choice) { state.accept_offer(choice) }
 }
 
 fn mix(edit state: App) {

@@ -23,6 +23,7 @@ pub table Command | key: Char | help: Str {
   undo            | 'u'       | "undo"
   redo            | 'U'       | "redo"
   list_flags      | '!'       | "go to a missing field"
+  list_offers     | 'c'       | "combine short rows"
   mix             | 'm'       | "change the mix of sales"
   next_sample     | 'n'       | "next sample"
   previous_sample | 'N'       | "previous sample"
@@ -72,6 +73,7 @@ fn perform(edit state: App, command: Command) {
     :undo => state.undo()
     :redo => state.redo()
     :list_flags => state.list_flags()
+    :list_offers => state.list_offers()
     :mix => state.open(:mix)
     :next_sample => state.step_sample(1)
     :previous_sample => state.step_sample(-1)

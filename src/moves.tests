@@ -1,5 +1,4 @@
-import ./outline { Part }
-import ./sketch { nested, sketch_of, sketched }
+import ./sketch { Seed, nested, sketch_of, sketched }
 
 const before = sketched(["a b", "?refund", "  c", "  d", "e"])
 
@@ -50,12 +49,12 @@ test "a cell is split off into a row of its own" {
 }
 
 test "the selection follows what's moved" (
-  parts: List<(u8, Part)>,
+  seeds: List<(u8, Seed)>,
   at: u8,
   cell: u8?,
   direction: Direction,
 ) {
-  start = nested(parts + [(u8(0), Part.blank)])
+  start = nested(seeds + [(u8(0), Seed.blank)])
   entry = at % start.entries.size
   cells = start.entries[entry].cells()
   place = Place {

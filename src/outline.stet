@@ -31,6 +31,10 @@ pub data Place { entry: Size, cell: Size? = none }
 
 pub fn Cell.of(field: Field) -> Cell { Cell { text: field.label, field } }
 
+pub fn Cell.name(self) -> Text {
+  if @field is some(field) { field.title } else { "\"{@text}\"" }
+}
+
 pub fn Entry.cells(self) -> [Cell] {
   if @part is :row(row) { row.cells } else { [] }
 }

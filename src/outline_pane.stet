@@ -2,12 +2,13 @@
 import extra/term_ui as ui
 import extra/tui { Run, Style }
 import ./app { App }
-import ./outline { Cell, Entry }
+import ./outline { Cell }
 import ./required { Flag }
 
 const block_style = Style { color: :magenta, bold: true }
 const selected_cell_style = Style { color: :yellow, bold: true, underline: true }
 const flag_style = Style { color: :red, bold: true }
+const offer_style = Style { color: :cyan }
 const muted = Style { dim: true }
 
 pub fn show(edit state: App) {
@@ -18,13 +19,7 @@ pub fn show(edit state: App) {
 
     hiders = state.template.outline.hiders(state.sample())
     selected = ui.list("outline", state.entries().size, state.selected.entry, at => {
-      selected_cell = if at == state.selected.entry { state.selected.cell } else { none }
-      show_entry(
-        state.entries()[at],
-        selected_cell,
-        state.review.flags,
-        is_hidden: hiders[at] is not none,
-      )
+      show_entry(state, at, is_hidden: hiders[at] is not none)
     })
 
     state.select_entry(selected)
@@ -32,7 +27,9 @@ pub fn show(edit state: App) {
 }
 
 // An entry that the previewed sample doesn't print is dimmed.
-fn show_entry(entry: Entry, selected_cell: Size?, flags: [Flag], is_hidden: Bool) {
+fn show_entry(state: App, at: Size, is_hidden: Bool) {
+  entry = state.entries()[at]
+  selected_cell = if at == state.selected.entry { state.selected.cell } else { none }
   ui.row(style: Style { dim: is_hidden }, () => {
     ui.label(
       "│ ".repeat(entry.depth),
@@ -44,7 +41,8 @@ fn show_entry(entry: Entry, selected_cell: Size?, flags: [Flag], is_hidden: Bool
       :divider => ui.label("------------")
       :blank => ui.label("(blank line)")
       :row(row) => {
-        ui.styled_text(cell_runs(row.cells, selected_cell, flags), width: :fill)
+        ui.styled_text(cell_runs(row.cells, selected_cell, state.review.flags), width: :fill)
+        if state.is_offered(at) { ui.label(" ↓", style: offer_style) }
         ui.label(" {row.align}", style: muted)
       }
     }
@@ -59,7 +57,7 @@ fn cell_runs(cells: [Cell], selected: Size?, flags: [Flag]) -> List<Run> {
       runs.push(Run { text: "✗", style: flag_style })
     }
 
-    name = cell_name(cell)
+    name = cell.name()
     runs.push(
       if at == selected {
         Run { text: "»{name}«", style: selected_cell_style }
@@ -70,8 +68,4 @@ fn cell_runs(cells: [Cell], selected: Size?, flags: [Flag]) -> List<Run> {
   }
 
   runs
-}
-
-fn cell_name(cell: Cell) -> Text {
-  if cell.field is some(field) { field.title } else { "\"{cell.text}\"" }
 }

@@ -1,7 +1,6 @@
 import unicode
-import ./outline { Part }
 import ./sale { Sale }
-import ./sketch { nested, sample_named, samples, sketched }
+import ./sketch { Seed, nested, sample_named, samples, sketched }
 import ./starter
 
 fn text_lines(outline: Outline, sample: Sample, width: Width) -> List<Text> {
@@ -53,8 +52,8 @@ test "the widest amount fits whole on the narrowest paper" {
   expect text_lines(sketched(["total"]), largest, 18) == ["TOTAL", "-$9,999,999,999.99"]
 }
 
-test "no line is too wide" (parts: List<(u8, Part)>, sample: Sample, width: Width) {
-  for text in text_lines(nested(parts), sample, width) {
+test "no line is too wide" (seeds: List<(u8, Seed)>, sample: Sample, width: Width) {
+  for text in text_lines(nested(seeds), sample, width) {
     expect text.char_count() <= width and unicode.display_width(text) <= width
   }
 }

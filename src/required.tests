@@ -1,6 +1,5 @@
-import ./outline { Part }
 import ./sale { Sale }
-import ./sketch { nested, samples, sketched }
+import ./sketch { Seed, nested, samples, sketched }
 import ./starter
 
 // Returns the samples that are flagged for the field.
@@ -41,11 +40,11 @@ test "a flag has a cause" {
 }
 
 // The model looks only at the outline, and walks up from each row through the blocks around it.
-test "flags match a plain model" (parts: List<(u8, Part)>, field: Field) {
-  entries = nested(parts).entries
+test "flags match a plain model" (seeds: List<(u8, Seed)>) {
+  entries = nested(seeds).entries
   found = flags(Outline { entries }, samples, 24)
   for index, sample in samples {
-    var is_reached = false
+    var reached = List<Field>()
     for at, entry in entries {
       var depth = entry.depth, is_open = true
       for above in reverse entries[..at] {
@@ -54,10 +53,10 @@ test "flags match a plain model" (parts: List<(u8, Part)>, field: Field) {
         if above.part is :block(condition) and not condition.holds_for(sample) { is_open = false }
       }
 
-      if is_open and entry.cells().any(cell => cell.field == field) { is_reached = true }
+      if is_open { reached.append(entry.cells().filter_map(cell => cell.field)) }
     }
 
-    expect found.any(flag => flag.field == field and flag.samples.has(index))
-      == (field.is_required_in(sample) and not is_reached)
+    expect found.filter(flag => flag.samples.has(index)).map(flag => flag.field)
+      == Field.all.filter(field => field.is_required_in(sample) and not reached.has(field))
   }
 }

@@ -7,6 +7,7 @@ import ./required { Flag }
 
 const flag_style = Style { color: :red, bold: true }
 const good_style = Style { color: :green }
+const offer_style = Style { color: :cyan }
 const chosen_style = Style { bold: true }
 const muted = Style { dim: true }
 
@@ -28,6 +29,14 @@ pub fn checks(state: App) {
 
     if flags.size > flags_shown {
       ui.label("✗ {flags.size - flags_shown} more (press !)", style: flag_style)
+    }
+
+    offers = state.review.offers
+    if not offers.is_empty() {
+      ui.label(
+        "↓ {offers.size.with_noun("row", "rows")} could join the next (press c)",
+        style: offer_style,
+      )
     }
   })
 }

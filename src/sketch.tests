@@ -6,6 +6,7 @@
 //     -             a divider
 //     _             a blank line
 import ./field { Field }
+import ./line { Align }
 import ./outline { Cell, Entry, Outline, Part, Place, Row }
 import ./sale { Condition, Sample, samples_of }
 import ./starter
@@ -65,11 +66,22 @@ fn mark(is_selected: Bool, sign: Str) -> Text {
   if is_selected { sign } else { "" }
 }
 
-// Makes an outline from generated parts, by lifting any that are too deep.
-pub fn nested(parts: [(u8, Part)]) -> Outline {
+// An entry to generate. A row's first cell is apart from the others, so that it always has one.
+pub type Seed = row(Align, Cell, List<Cell>) | field(Field) | block(Condition) | divider | blank
+
+// Makes an outline from generated depths and entries, by lifting any that are too deep.
+pub fn nested(seeds: [(u8, Seed)]) -> Outline {
   var entries = List<Entry>(), deepest = 0
-  for (wanted, part) in parts {
+  for (wanted, seed) in seeds {
     depth = min(Int(wanted), deepest)
+    part: Part = match seed {
+      :row(align, first, others) => :row(Row { align, cells: [first] + others })
+      :field(field) => part_of(field.name)
+      :block(condition) => :block(condition)
+      :divider => :divider
+      :blank => :blank
+    }
+
     entries.push(Entry { depth, part })
     deepest = depth + Int(part is :block(_))
   }

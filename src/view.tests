@@ -154,6 +154,20 @@ test "paper use follows the mix of sales" {
   expect screen_after(emptied + "\r\x150\r\x1b").contains("32 wide: no sales")
 }
 
+test "c combines two rows, and the paper that it promised is saved" {
+  expect screen_after("c").contains("Terminal + Receipt number")
+  expect screen_after("c").contains("saves 7.5 m")
+  screen = screen_after("jjjjc\r")
+  expect screen.contains(">Term T0412            No. 004217│")
+    and screen.contains("32 wide: 128.9 m")
+}
+
+test "the offers follow the width" {
+  expect screen_after("c").contains("Subtotal + Tip")
+  expect not screen_after("wwwc").contains("Subtotal + Tip")
+  expect screen_after("-".repeat(14) + "c").contains("No two rows fit on one line in every sample.")
+}
+
 test "? lists every key" {
   screen = screen_after("?")
   expect keys.Command.all.all(command => screen.contains(command.help))

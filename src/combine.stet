@@ -1,0 +1,75 @@
+// Finds neighboring rows that could share a line.
+import ./outline { Cell, Entry, Outline, Row, copies_of, is_hider }
+import ./paper
+import ./receipt
+import ./sale { Sample }
+import ./words { Width }
+
+// The row at `entry` and the next one could be combined. `saving` is in millimeters per thousand
+// sales.
+pub data Offer { entry: Size, saving: Int? }
+
+// The two rows are at one depth with nothing between them, so the same blocks are around both, and
+// combining them can't change which receipts a field is on.
+fn joined_row(entries: [Entry], at: Size) -> Row? {
+  upper = try entries.get(at)
+  lower = try entries.get(at + 1)
+  (:row(first), :row(second)) = (upper.part, lower.part) else return none
+  if upper.depth != lower.depth { return none }
+
+  align = if first.align == second.align { first.align } else { :spread }
+  Row { align, cells: first.cells + second.cells }
+}
+
+pub fn combined(outline: Outline, at: Size) -> Outline {
+  require joined_row(outline.entries, at) is not none
+
+  claim result.entries.size == outline.entries.size - 1
+  claim result.entries[at].part is :row(row) and row == joined_row(outline.entries, at)
+  claim every cell: Cell {
+    copies_of(cell, result.entries) == copies_of(cell, outline.entries)
+  }
+
+  var entries = copy outline.entries
+  entries[at].part = :row(joined_row(entries, at) else panic("the rows can be joined"))
+  entries.remove(at + 1)
+  Outline { entries }
+}
+
+// Whether the two rows, once they're joined, take one line at most in each sample that prints them.
+pub spec fn fits(outline: Outline, at: Size, samples: [Sample], width: Width) -> Bool {
+  joined_row(outline.entries, at) is some(row) and every sample in samples {
+    if is_hider(outline.entries, sample, at, none) {
+      receipt.print_row(row, sample, width).size <= 1
+    }
+  }
+}
+
+// Returns, from the top down, the pairs that fit in every sample and save a line in at least one.
+pub fn offers(outline: Outline, samples: [Sample], width: Width) -> List<Offer> {
+  claim every offer in result { fits(outline, offer.entry, samples, width) }
+
+  receipts = samples.map(sample => receipt.print(outline, sample, width))
+  hiders = samples.map(sample => outline.hiders(sample))
+  var found = List<Offer>()
+  for at in 0..outline.entries.size {
+    invariant every offer in found { fits(outline, offer.entry, samples, width) }
+
+    row = joined_row(outline.entries, at) else continue
+    line_counts = List.filled_by(samples.size, index => {
+      if hiders[index][at] is none { receipt.print_row(row, samples[index], width).size } else { 0 }
+    })
+
+    if line_counts.any(count => count > 1) { continue }
+    saved = List.filled_by(samples.size, index => {
+      apart = receipts[index].printed[at].size + receipts[index].printed[at + 1].size
+      (apart - line_counts[index]) * paper.line_height
+    })
+
+    if saved.any(length => length > 0) {
+      found.push(Offer { entry: at, saving: paper.per_thousand_sales(samples, saved) })
+    }
+  }
+
+  found
+}
