@@ -15,6 +15,9 @@ pub type Comparison = sample | width
 // Where a new cell goes.
 pub type Target = this_row | new_row
 
+// A save that the designer has asked for.
+pub data Save { overwrites: Bool = false, then_quits: Bool = false }
+
 pub type Dialog =
   | add(Target)
   | add_text(Target)
@@ -26,6 +29,8 @@ pub type Dialog =
   | mix
   | share(Size)
   | help
+  | confirm_quit
+  | confirm_overwrite(Save)
 
 // A state that undo or redo can go back to.
 pub data Version { template: Frozen<Template>, selected: Place }
@@ -33,6 +38,10 @@ pub data Version { template: Frozen<Template>, selected: Place }
 pub type App {
   pub readonly template: Frozen<Template>,
   pub readonly review: Frozen<Review>,
+  // The template as it was when it was last opened or saved.
+  saved: Frozen<Template>,
+  // The view has no access to files, so it leaves a save here to be carried out.
+  pub requested_save: Save? = none,
   pub readonly past: List<Version> = [],
   future: List<Version> = [],
   // In an empty outline, this is entry 0.
@@ -50,7 +59,8 @@ pub type App {
   claim @review.value == review.of(@template)
 
 pub fn App.new(take template: Template) -> App {
-  App { review: Frozen.of(review.of(template)), template: Frozen.of(template) }
+  opened = Frozen.of(template)
+  App { review: Frozen.of(review.of(opened)), template: opened, saved: opened }
 }
 
 pub fn App.entries(self) -> [Entry] { @template.outline.entries }
@@ -205,6 +215,18 @@ pub fn App.set_share(edit self, sale_index: Size, share: u32) {
   var changed = copy @template.value
   changed.sales[sale_index].share = share
   @commit(changed, @selected)
+}
+
+pub fn App.has_unsaved_changes(self) -> Bool { @template != @saved }
+
+pub fn App.mark_saved(edit self) {
+  @saved = @template
+  missing = @review.flags.size
+  @notice = if missing == 0 {
+    "Saved."
+  } else {
+    "Saved, with {missing.with_noun("required field", "required fields")} missing."
+  }
 }
 
 fn App.apply(edit self, take changed: Changed) {

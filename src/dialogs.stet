@@ -1,7 +1,7 @@
 // The dialogs, of which one at most is open.
 import extra/term_ui as ui
 import extra/tui { Style }
-import ./app { App, Dialog, Target }
+import ./app { App, Dialog, Save, Target }
 import ./field { Field }
 import ./keys { Command }
 import ./outline { Cell }
@@ -36,6 +36,8 @@ pub fn show(edit state: App) {
       :mix => mix(edit state)
       :share(sale_index) => share(edit state, sale_index)
       :help => help()
+      :confirm_quit => confirm_quit(edit state)
+      :confirm_overwrite(save) => confirm_overwrite(edit state, save)
     }
   })
 }
@@ -57,6 +59,8 @@ fn title(state: App, dialog: Dialog) -> Text {
     :mix => "The mix of sales"
     :share(sale_index) => "How many sales like {state.template.sales[sale_index].name}?"
     :help => "Keys"
+    :confirm_quit => "Save your changes before quitting?"
+    :confirm_overwrite(_) => "The file has changed since you opened or saved it"
   }
 }
 
@@ -197,4 +201,21 @@ fn help() {
   )
 
   ui.label("Esc close", style: muted)
+}
+
+fn confirm_quit(edit state: App) {
+  ui.label("s save and quit  d discard and quit  Esc keep working")
+  if ui.is_pressed(:char('d')) { ui.quit() }
+  if ui.is_pressed(:char('s')) {
+    state.close()
+    state.requested_save = Save { then_quits: true }
+  }
+}
+
+fn confirm_overwrite(edit state: App, save: Save) {
+  ui.label("y overwrite it  Esc leave it alone")
+  if ui.is_pressed(:char('y')) {
+    state.close()
+    state.requested_save = Save { ..save, overwrites: true }
+  }
 }

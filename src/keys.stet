@@ -1,6 +1,6 @@
 // What each key does while no dialog is open.
 import extra/term_ui as ui
-import ./app { App }
+import ./app { App, Save }
 import ./paper
 
 pub table Command | key: Char | help: Str {
@@ -31,6 +31,7 @@ pub table Command | key: Char | help: Str {
   wider           | '+'       | "one character wider"
   narrower        | '-'       | "one character narrower"
   compare         | 'v'       | "compare samples or widths"
+  save            | 's'       | "save"
   list_keys       | '?'       | "show these keys"
   quit            | 'q'       | "quit"
 }
@@ -82,6 +83,7 @@ fn perform(edit state: App, command: Command) {
     :narrower => state.set_width(state.template.width - 1)
     :compare => state.switch_comparison()
     :list_keys => state.open(:help)
-    :quit => ui.quit()
+    :save => state.requested_save = Save {}
+    :quit => if state.has_unsaved_changes() { state.open(:confirm_quit) } else { ui.quit() }
   }
 }

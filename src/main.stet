@@ -1,26 +1,44 @@
-// receipt-designer
+// receipt-designer [FILE]
 //
 // Designs a payment receipt for a narrow roll of paper.
 import cli
 import io
+import json
 import screen_io { ScreenIo }
 import terminal
 import extra/term_ui as ui
-import ./app { App }
-import ./starter
+import ./app { App, Save }
+import ./storage { TemplateFile }
 import ./view
 
-// Designs a payment receipt.
-data Options is cli.Cli {}
+// Designs a payment receipt. Its template is kept in FILE, or else in receipt.json.
+data Options { file: cli.File? }
+
+Options is cli.Cli { file as "FILE" }
 
 // How long the program has to finish after a signal such as SIGTERM.
 const time_to_stop = 5s
 
+type State { app: App, file: TemplateFile }
+
+// If the save fails, the program keeps running, so that the work isn't lost.
+fn carry_out(request: Save, edit state: State) {
+  state.file.save(state.app.template, request.overwrites) catch e {
+    if e.reason is :changed { return state.app.open(:confirm_overwrite(request)) }
+    state.app.notice = "Not saved: {e}"
+    return
+  }
+
+  state.app.mark_saved()
+  if request.then_quits { ui.quit() }
+}
+
 // Takes over the terminal, runs the view until it ends, and then puts the terminal back.
-fn run_on_screen(edit app: App) -> ui.Ending {
+fn run_on_screen(edit state: State) -> ui.Ending {
   (ending, received) = terminal.full_screen(time_to_stop, screen => with ScreenIo = screen.io() {
-    ui.run(edit app, (edit draft, edit provider) => with ui.View = edit provider {
-      view.show(edit draft)
+    ui.run(edit state, (edit draft, edit provider) => with ui.View = edit provider {
+      view.show(edit draft.app)
+      if draft.app.requested_save.take() is some(request) { carry_out(request, edit draft) }
     })
   })
 
@@ -29,16 +47,39 @@ fn run_on_screen(edit app: App) -> ui.Ending {
   ending
 }
 
+// The designer wasn't asked about these changes, so they're neither dropped nor put in their file.
+fn rescue_changes(interrupted: App) {
+  if not interrupted.has_unsaved_changes() { return }
+  path = storage.save_aside(interrupted.template) catch e {
+    Console.print(interrupted.template.to_json())
+    return Log.line("receipt-designer: can't keep your unsaved changes, so they're printed: {e}")
+  }
+
+  Log.line("receipt-designer: your unsaved changes are in {path.display()}")
+}
+
 fn main() -> u8 {
-  _ = cli.read<Options>("receipt-designer") catch e { return cli.report(e) }
-  var app = App.new(starter.first_template)
-  ending = run_on_screen(edit app) catch e {
+  options = cli.read<Options>("receipt-designer") catch e { return cli.report(e) }
+  path: Path = if options.file is some(file) { file.path() } else { "receipt.json" }
+  (file, template) = storage.open(path) catch e {
+    return match e {
+      io.Error(problem) => io.report(1, "receipt-designer: {problem}")
+      json.Error(problem) =>
+        io.report(1, "receipt-designer: that isn't a valid template: {problem}")
+    }
+  }
+
+  var state = State { app: App.new(template), file }
+  ending = run_on_screen(edit state) catch e {
+    rescue_changes(state.app)
     return io.report(1, "receipt-designer: can't use the terminal: {e}")
   }
 
-  // Save the user's work however it ended, but act on what they chose only after a quit.
   match ending {
     :quit => 0
-    :interrupted => 130  // as a shell reports Ctrl-C
+    :interrupted => {
+      rescue_changes(state.app)
+      130  // as a shell reports Ctrl-C
+    }
   }
 }

@@ -1,35 +1,79 @@
 // These tests run the real main on a fake terminal. Time is simulated, so waiting takes no time.
 import sockets { FakeSignals }
-import system { FakeEnv, FakeLog, FakeStdin, FakeStdout }
+import system { FakeDisk, FakeEnv, FakeLog, FakeStdin, FakeStdout }
 import unix { FakeTerminal }
+import ./starter
+import ./template { Template }
 
 with Env = FakeEnv.new(),
+  Fs, Disk, FileInfo, FileControl = FakeDisk.new(),
   Log = FakeLog.new(),
   Signals = FakeSignals.new(),
   Stdin = FakeStdin { input: [], stays_open: true },
   Stdout, Console = FakeStdout.new(),
   Terminal = FakeTerminal.new()
 
+// Types each group of keys a second after the one before, and returns the exit code.
+fn run_typing(groups: [Str]) -> u8 {
+  // If a key were lost, the program would rightly keep running.
+  run_as_written()
+  for at, keys in groups { Stdin.after(1s * (at + 1), keys) }
+  main()
+}
+
+fn saved_in(name: Str) -> Template? { template.from_json(try Fs.files.get(name)) }
+
+fn at_width(width: Int) -> Template { Template { ..starter.first_template, width } }
+
+fn rescued() -> List<Template> {
+  Fs.files.keys()
+    .filter(name => name.starts_with("unsaved-receipts/"))
+    .filter_map(name => saved_in(name))
+}
+
 test "q quits, and the terminal is put back" {
-  // If the q were lost, the program would rightly keep running.
-  run_as_written()
-  Stdin.after(1s, "+")
-  Stdin.after(2s, "q")
-  expect main() == 0 and Terminal.mode is :normal
-  expect Stdout.out.contains("CORNER CAFE")
+  expect run_typing(["+-", "q"]) == 0 and Terminal.mode is :normal
+  expect Stdout.out.contains("CORNER CAFE") and Fs.files.is_empty()
 }
 
-test "Ctrl-C isn't a success" {
-  run_as_written()
-  Stdin.after(1s, "\x03")
-  expect main() == 130
+test "a template is saved, and opened again" {
+  Env.arguments = ["till.json"]
+  expect run_typing(["+s", "+s", "q"]) == 0 and saved_in("till.json") == at_width(34)
+  expect run_typing(["+s", "q"]) == 0 and saved_in("till.json") == at_width(35)
 }
 
-test "the terminal is put back after SIGTERM" {
-  run_as_written()  // If the signal were lost, the program would rightly keep running.
-  Signals.after(1s, :term)
-  _ = main()
-  expect Terminal.mode is :normal and Signals.exit_signal == :term
+test "quitting asks about unsaved changes" {
+  expect run_typing(["+q", "d"]) == 0 and Fs.files.is_empty()
+  expect run_typing(["+q", "\x1b", "+q", "s"]) == 0 and saved_in("receipt.json") == at_width(34)
+}
+
+test "a template that lacks a required field is saved with a warning" {
+  expect run_typing(["xs", "q"]) == 0 and Stdout.out.contains("1 required field missing")
+}
+
+test "a save that fails doesn't quit" {
+  Fs.free_bytes = 0
+  expect run_typing(["+q", "s", "\x03"]) == 130
+  expect Stdout.out.contains("Not saved") and Stdout.out.contains(`"width": 33`)
+}
+
+test "a file that isn't a template is left alone" {
+  Fs.files["receipt.json"] = copy "shopping list".bytes
+  expect run_typing(["sq"]) == 1 and Fs.files["receipt.json"] == "shopping list"
+  expect Log.lines.any(line => line.contains("isn't a valid template"))
+}
+
+test "Ctrl-C isn't a success, and unsaved changes are put aside" {
+  expect run_typing(["\x03"]) == 130 and Fs.files.is_empty()
+  expect run_typing(["s+", "\x03"]) == 130
+  expect saved_in("receipt.json") == at_width(32) and rescued() == [at_width(33)]
+}
+
+test "after a signal, the terminal is put back and unsaved changes are put aside" {
+  signal: unix.SignalKind = each(:term, :hup)
+  Signals.after(2s, signal)
+  _ = run_typing(["+"])
+  expect Terminal.mode is :normal and Signals.exit_signal == signal and rescued() == [at_width(33)]
 }
 
 test "it says so if there's no terminal" {

@@ -12,6 +12,8 @@ import ./review_panes
 const narrowest_outline = 24
 const widest_outline = 48
 
+const hints = "? keys  HJKL move  f field  b block  n sample  w width  s save  q quit"
+
 // This runs again after every key, so change the state only inside a handler.
 pub fn show(edit state: App) {
   ui.with_size((columns, _) => ui.row(height: :fill, () => {
@@ -31,11 +33,12 @@ pub fn show(edit state: App) {
 }
 
 fn status_line(state: App) {
-  if state.notice.is_empty() {
-    ui.label("? keys  HJKL move  f field  r row  b block  n sample  w width  q quit", style: Style {
-      dim: true,
-    })
-  } else {
-    ui.text(state.notice, style: Style { color: :yellow })
+  if not state.notice.is_empty() {
+    return ui.text(state.notice, style: Style { color: :yellow })
   }
+
+  ui.row(gap: 1, () => {
+    ui.label(hints, style: Style { dim: true }, width: :fill)
+    if state.has_unsaved_changes() { ui.label("unsaved", style: Style { color: :yellow }) }
+  })
 }
