@@ -58,7 +58,7 @@ fn rescue_changes(interrupted: App) {
   Log.line("receipt-designer: your unsaved changes are in {path.display()}")
 }
 
-fn main() -> u8 {
+pub fn main() -> u8 {
   options = cli.read<Options>("receipt-designer") catch e { return cli.report(e) }
   path: Path = if options.file is some(file) { file.path() } else { "receipt.json" }
   (file, template) = storage.open(path) catch e {

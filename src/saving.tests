@@ -1,0 +1,69 @@
+// These tests run the real main on a simulated machine, beside another run or a failing disk.
+import extra/tui
+import server/scenarios { HostProcess, becomes_true, read_file, start_command }
+import ./main
+import ./starter
+import ./template
+
+fn screen(designer: HostProcess) -> Text {
+  var pane = tui.Pane.new(80, 24, 0)
+  _ = pane.push(designer.terminal_output().bytes)
+  pane.frame(0).text()
+}
+
+// Types the keys, and waits for the screen to show the text.
+fn press(designer: HostProcess, keys: Str, expected: Str) {
+  designer.type_text(keys)
+  expect becomes_true(5s, () => screen(designer).contains(expected))
+}
+
+fn saved_width() -> Int {
+  template.from_json(read_file("till.json") else panic("the file is gone")).width
+}
+
+fn with_saved_template(scene: fn()) {
+  saved = starter.first_template.to_json()
+  scenarios.run(main.main, autostart: false, files: [("till.json", saved.bytes)], scene)
+}
+
+test "of two designers who save at once, one is asked before overwriting the other" with scenarios {
+  with_saved_template(() => {
+    wider = start_command("till.json", has_terminal: true)
+    narrower = start_command("till.json", has_terminal: true)
+    press(wider, "+", "33 wide")
+    press(narrower, "-", "31 wide")
+
+    wider.type_text("s")
+    narrower.type_text("s")
+    expect becomes_true(
+      5s,
+      () => [wider, narrower].any(each => screen(each).contains("has changed")),
+    )
+    (first, second) = if screen(wider).contains("has changed") {
+      (narrower, wider)
+    } else {
+      (wider, narrower)
+    }
+
+    press(first, "", "Saved.")
+    first_width = saved_width()
+    expect first_width == if first == wider { 33 } else { 31 }
+
+    press(second, "y", "Saved.")
+    expect saved_width() == if second == wider { 33 } else { 31 }
+  })
+}
+
+test "whatever fails, the file holds the old template or the new one" with scenarios {
+  with_saved_template(() => {
+    var is_confirmed = false
+    simulate(() => {
+      designer = start_command("till.json", has_terminal: true)
+      designer.type_text("+s")
+      is_confirmed = becomes_true(5s, () => screen(designer).contains("Saved."))
+      designer.signal(:kill)
+    })
+
+    expect saved_width() == 33 or (saved_width() == 32 and not is_confirmed)
+  })
+}
