@@ -75,7 +75,10 @@ pub fn App.selected_cell(self) -> Cell {
 }
 
 pub fn App.select_entry(edit self, entry: Int) {
-  if entry != @selected.entry and 0 <= entry < @entries().size { @selected = Place { entry } }
+  if entry != @selected.entry and 0 <= entry < @entries().size {
+    @selected = Place { entry }
+    @notice.clear()
+  }
 }
 
 // Steps through a row's cells. To the left of the first is the row as a whole.

@@ -28,15 +28,12 @@ pub fn checks(state: App) {
     }
 
     if flags.size > flags_shown {
-      ui.label("✗ {flags.size - flags_shown} more (press !)", style: flag_style)
+      ui.label("✗ {flags.size - flags_shown} more (!)", style: flag_style)
     }
 
     offers = state.review.offers
     if not offers.is_empty() {
-      ui.label(
-        "↓ {offers.size.with_noun("row", "rows")} could join the next (press c)",
-        style: offer_style,
-      )
+      ui.label("↓ {offers.size.with_noun("row", "rows")} to combine (c)", style: offer_style)
     }
   })
 }

@@ -78,6 +78,14 @@ test "the receipt is laid out again after every move" {
   expect screen_after("K").contains("That's already at the top.")
 }
 
+test "a notice goes when an arrow moves the selection" {
+  expect not screen_after("K" + down).contains("That's already at the top.")
+}
+
+test "the hint about combining fits beside wide paper" {
+  expect screen_after("ww").contains(" rows to combine (c)")
+}
+
 test "Shift and an arrow moves too" {
   expect state_after("\x1b[1;2B\x1b[1;2B\x1b[1;2A").template == state_after("J").template
   expect state_after("jjjl\x1b[1;2C").template == state_after("jjjlL").template
