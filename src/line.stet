@@ -39,6 +39,7 @@ pub spec fn words_of(lines: [Line]) -> [Word] {
 
 pub fn Span.chars(self) -> List<Char> {
   claim columns(result) == @gap + columns(@word.chars)
+  claim result[@gap..] == @word.chars and every at in 0..@gap { result[at] == ' ' }
 
   List.filled(@gap, ' ') + @word.chars
 }

@@ -32,6 +32,13 @@ pub fn print(outline: Outline, sample: Sample, width: Width) -> Receipt {
     }
   }
 
+  // A row that's printed is laid out by itself, so that a combined row can be tried by itself.
+  claim every at, entry in outline.entries {
+    if entry.part is :row(row) and is_hider(outline.entries, sample, at, none) {
+      result.printed[at] == print_row(row, sample, width)
+    }
+  }
+
   hiders = outline.hiders(sample)
   Receipt {
     printed: List.filled_by(hiders.size, at => {
@@ -61,6 +68,7 @@ fn print_entry(entry: Entry, sample: Sample, width: Width) -> List<Line> {
   claim every line in result { width_of(line.spans) <= width }
   claim has_whole_amounts(words_of(result), sample)
   claim has_every_amount(words_of(result), entry.cells(), sample)
+  claim if entry.part is :row(row) { result == print_row(row, sample, width) }
 
   match entry.part {
     :row(row) => print_row(row, sample, width)
