@@ -7,6 +7,7 @@
   the spec forbids both. So an amount has at most twelve digits, as on card networks, and paper has
   at least the 18 characters that the widest such amount takes.
 - **Does "fit in every sample" mean on every paper too?** It's taken to mean the chosen width only.
+- **Does every sale print a merchant's copy?** The samples and the paper estimate assume so.
 
 ## Rules that must always hold
 1. No line is wider than the paper.
@@ -16,3 +17,24 @@
 5. Two rows are offered for combining only if they fit on one line in every sample.
 6. Moving something never loses or repeats a field.
 7. What I save is what I get back, and a file is never overwritten behind my back.
+
+## Other rules
+- Paper is 18 to 80 characters wide. An East Asian character counts as two.
+- Amounts are in dollars. Only a field is an amount: a price that's typed in a text is a word like any
+  other.
+- A word that's wider than the paper is broken. Runs of spaces and control characters print as one
+  space, and cells are at least two spaces apart.
+- A cell that doesn't fit in the rest of a line starts a new one, and so does a value that doesn't
+  fit beside its label.
+- A field with no value in a sale prints nothing, not even its label. If it's required, it's flagged.
+- A flag's reason is the one for the first sample that lacks the field.
+- Only neighboring rows in the same block are offered for combining, and only if that saves a line in
+  some sample. Rows with different alignments are spread once they're combined.
+- The estimate takes 3.75 mm for a line, and 15 mm more for each receipt's cut. A sale's share of the
+  mix is a count, and the counts needn't add up to 1,000. A sale with a share of 0 is still checked.
+- A receipt that's too wide for the window isn't shown, since clipping it could cut an amount.
+- A template that lacks a required field can be saved, with a warning.
+- A file that isn't a valid template isn't opened, and the exit code is 1. Saving over a file that has
+  changed on disk asks first.
+- Quitting asks about unsaved changes. After Ctrl-C or a signal, they go in a new file in
+  unsaved-receipts/, in the working folder, or are printed if that fails.
