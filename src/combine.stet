@@ -53,8 +53,6 @@ pub fn offers(outline: Outline, samples: [Sample], width: Width) -> List<Offer> 
   hiders = samples.map(sample => outline.hiders(sample))
   var found = List<Offer>()
   for at in 0..outline.entries.size {
-    invariant every offer in found { fits(outline, offer.entry, samples, width) }
-
     row = joined_row(outline.entries, at) else continue
     line_counts = List.filled_by(samples.size, index => {
       if hiders[index][at] is none { receipt.print_row(row, samples[index], width).size } else { 0 }

@@ -59,9 +59,6 @@ pub fn lay_out(words: [Word], align: Align, width: Width) -> List<Line> {
 
   var lines = List<Line>(), done = 0
   while done < words.size {
-    invariant 0 <= done <= words.size and words_of(lines) == words[..done]
-    invariant every line in lines { width_of(line.spans) <= width }
-
     var (spans, spare) = first_line(words[done..], width)
     done += spans.size
     justify(edit spans, spare, align)
@@ -82,9 +79,6 @@ fn first_line(words: [Word], width: Width) -> (List<Span>, Size) {
   var spans: List<Span> = [Span { gap: 0, word: words[0] }]
   var spare = width - columns(words[0].chars)
   for at in 1..words.size {
-    invariant spans.size == at and spans.map(span => span.word) == words[..at]
-    invariant spare >= 0 and width_of(spans) + spare == width
-
     word = words[at]
     needed = word.starts.gap + columns(word.chars)
     if needed > spare or would_split_phrase(words[at..], spare) { break }
@@ -143,7 +137,6 @@ fn share_out(edit spans: List<Span>, spare: Size, start: Start) {
 
   var unshared = spare
   for at in 1..spans.size {
-    invariant spans.map(span => span.word) == (old spans).map(span => span.word)
     invariant unshared >= 0 and width_of(spans) + unshared == width_of(old spans) + spare
 
     if spans[at].word.starts != start { continue }

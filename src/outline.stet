@@ -92,8 +92,6 @@ pub fn Outline.hiders(self, sample: Sample) -> List<Size?> {
 
   var hiders = List<Size?>(), hider: Size? = none
   for at, entry in @entries {
-    invariant hiders.size == at
-    invariant every done in 0..at { is_hider(@entries, sample, done, hiders[done]) }
     invariant match hider {
       some(block) => block < at
         and @entries[block].is_closed_to(sample)

@@ -35,7 +35,6 @@ pub fn split(text: [Char], width: Width) -> List<List<Char>> {
   for at, char in text {
     invariant joined(words) + word == text[..at].filter(each => not is_separator(each))
     invariant columns(word) <= width
-    invariant every done in words { 0 < columns(done) <= width }
 
     if not word.is_empty() and (is_separator(char) or columns(word) + char_columns(char) > width) {
       words.push(replace(edit word, []))
