@@ -12,7 +12,7 @@ pub Template is Json { is_saved = true }
 pub fn Template.samples(self) -> List<Sample> { sale.samples_of(@sales) }
 
 pub fn Template.to_json(self) -> Text {
-  claim from_json(result) == self
+  claim not (from_json(result) fails) and from_json(result) == self
 
   json.pretty(json.encode(self)) + "\n"
 }
