@@ -27,6 +27,8 @@
 - A cell that doesn't fit in the rest of a line starts a new one, and so does a value that doesn't
   fit beside its label.
 - A field with no value in a sale prints nothing, not even its label. If it's required, it's flagged.
+  A value counts as none if nothing of it can be seen, as when it has only spaces, zero-width
+  characters, fillers, or accents with no letter. A fixed text like that can't be typed in.
 - A flag's reason is the one for the first sample that lacks the field.
 - Only neighboring rows in the same block are offered for combining, and only if that saves a line in
   some sample. Rows with different alignments are spread once they're combined.

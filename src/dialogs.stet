@@ -99,11 +99,7 @@ fn prompt(edit state: App, objection: fn(Str) -> Str?) -> Bool {
 // A label may be blank, but a fixed text that's blank would print nothing.
 fn prompt_for_text(edit state: App, may_be_blank: Bool) -> Bool {
   prompt(edit state, typed => {
-    if may_be_blank or not typed.chars.all(char => words.is_separator(char)) {
-      none
-    } else {
-      "Type something."
-    }
+    if may_be_blank or words.can_be_seen(typed.char_list()) { none } else { "Type something." }
   })
 }
 

@@ -94,7 +94,8 @@ pub fn print_row(row: Row, sample: Sample, width: Width) -> List<Line> {
   line.lay_out(all, row.align, width)
 }
 
-// A field that has no value in the sample prints nothing, not even its label.
+// A field that has no value in the sample, or none that can be seen, prints nothing, not even its
+// label.
 fn cell_words(cell: Cell, at: Size, sample: Sample, width: Width) -> List<Word> {
   claim every word in result { columns(word.chars) <= width }
   claim has_whole_amounts(result, sample)
@@ -104,7 +105,10 @@ fn cell_words(cell: Cell, at: Size, sample: Sample, width: Width) -> List<Word> 
   field = cell.field else return label
   is_labeled = not label.is_empty()
   value: List<Word> = match field.value_in(sample) {
-    :text(text) => text_words(text.char_list(), at, field, is_labeled, width)
+    :text(text) => {
+      chars = text.char_list()
+      if words.can_be_seen(chars) { text_words(chars, at, field, is_labeled, width) } else { [] }
+    }
     :amount(amount) => [
       Word {
         chars: money.written(amount),

@@ -69,7 +69,10 @@ test "a row prints all of its text, with each amount whole" (
   for cell in row.cells {
     value = if cell.field is some(field) { field.value_in(sample) } else { :absent }
     if cell.field is none { expected += ink(cell.text) }
-    if value is :text(text) and not ink(text).is_empty() { expected += ink(cell.text) + ink(text) }
+    if value is :text(text) and words.can_be_seen(text.char_list()) {
+      expected += ink(cell.text) + ink(text)
+    }
+
     if value is :amount(amount) {
       written = Text.from_chars(money.written(amount))
       expect lines.any(each => each.words().has(written))

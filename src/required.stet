@@ -8,10 +8,13 @@ import ./words { Width }
 // `samples` has the positions of the samples that lack the field.
 pub data Flag { field: Field, samples: List<Size> }
 
+// Whether something of the field's value can be seen on the receipt.
 pub spec fn is_printed(receipt: Receipt, field: Field) -> Bool {
   any lines in receipt.printed {
     any line in lines {
-      any span in line.spans { span.word.field == field }
+      any span in line.spans {
+        span.word.field == field and words.can_be_seen(span.word.chars)
+      }
     }
   }
 }
@@ -53,7 +56,9 @@ fn samples_lacking(field: Field, samples: [Sample], receipts: [Receipt]) -> List
 fn shows(receipt: Receipt, field: Field) -> Bool {
   claim result == is_printed(receipt, field)
 
-  receipt.printed.any(lines => lines.any(line => line.spans.any(span => span.word.field == field)))
+  receipt.printed.any(lines => lines.any(line => line.spans.any(span => {
+    span.word.field == field and words.can_be_seen(span.word.chars)
+  })))
 }
 
 // Why a field is missing from a sample, and where in the outline it is.

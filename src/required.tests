@@ -39,6 +39,35 @@ test "a flag has a cause" {
   expect cause(hidden, undated, :date) == :no_value(Place { entry: 2, cell: 0 })
 }
 
+fn approved_with(code: Str) -> Sample {
+  Sample { ..samples[0], sale: Sale { ..samples[0].sale, approval_code: code } }
+}
+
+test "a value of which nothing can be seen is missing" {
+  // A zero-width space, joiners, a soft hyphen, a Hangul filler, an empty Braille cell, an accent
+  // with no letter, and more of them than fit on a line.
+  code: Text = each(
+    "\u{200b}",
+    "\u{200d} \u{2060}\u{feff}",
+    "\u{ad}",
+    "\u{3164}",
+    "\u{2800}",
+    "\u{301}",
+    "\u{200b}".repeat(40),
+  )
+
+  sample = approved_with(code)
+  expect flags(starter.first_outline, [sample], 32)
+    == [Flag { field: :approval_code, samples: [0] }]
+  expect cause(starter.first_outline, sample, :approval_code) is :no_value(_)
+  expect receipt.print(sketched(["approval_code"]), sample, 32).line_count() == 0
+}
+
+test "one character that can be seen is enough" {
+  code: Text = each("0", ".", "承", "e\u{301}", "\u{200b}".repeat(40) + "7")
+  expect flags(starter.first_outline, [approved_with(code)], 32).is_empty()
+}
+
 // The model looks only at the outline, and walks up from each row through the blocks around it.
 test "flags match a plain model" (seeds: List<(u8, Seed)>) {
   entries = nested(seeds).entries

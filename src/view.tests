@@ -107,6 +107,7 @@ test "a field is picked from a list" {
 test "a text is typed into a new row, where letters aren't commands" {
   expect screen_after("r\rquick exit\r").contains(">           quick exit           │")
   expect state_after("r\r  \r").dialog == :add_text(:new_row)
+  expect state_after("r\r\u{2800}\r").dialog == :add_text(:new_row)
 }
 
 test "a label is edited, and may be empty" {

@@ -15,3 +15,23 @@ test "a word fits, counted in characters or in cells" (text: Text) {
     expect word.char_count() <= 18 and unicode.display_width(word) <= 18
   }
 }
+
+test "what can't be seen by itself stays in its word" {
+  for word in ["e\u{301}", "می\u{200c}خواهم", "👩\u{200d}🍳"] {
+    expect parts(word) == [word] and can_be_seen(word.char_list())
+  }
+}
+
+// This is the part of the width rule that rests on Unicode's tables.
+test "no character is wider than it's counted, and every cased letter and digit can be seen" {
+  var unseen = List<Char>()
+  for code in 0..0x11_0000 {
+    char = Char.of(u32(code)) else continue
+    expect unicode.char_width(char) <= columns([char])
+    is_alphabetic =
+      unicode.category(char) is :uppercase_letter | :lowercase_letter | :decimal_number
+    if is_alphabetic and not is_visible(char) { unseen.push(char) }
+  }
+
+  expect unseen == []
+}
