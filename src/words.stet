@@ -2,6 +2,8 @@
 import unicode
 import ./money
 
+part proofs/words
+
 pub const narrowest = money.widest_amount
 pub const widest = 80
 
@@ -14,7 +16,10 @@ fn char_columns(char: Char) -> Int {
   if char > '~' and unicode.char_width(char) == 2 { 2 } else { 1 }
 }
 
+pub spec fn columns_of(chars: [Char]) -> Int { chars.sum(char => char_columns(char)) }
+
 pub fn columns(chars: [Char]) -> Int {
+  claim result == columns_of(chars)
   claim chars.size <= result <= 2 * chars.size
   claim if chars.all(char => char <= '~') { result == chars.size }
 
@@ -44,15 +49,54 @@ pub fn can_be_seen(text: [Char]) -> Bool { text.any(char => is_visible(char)) }
 
 pub spec fn joined(words: [List<Char>]) -> [Char] { words.flat_map(word => word) }
 
+// The words that a reader finds in a text.
+pub spec fn words_in(text: [Char]) -> [List<Char>] {
+  text.split_where(char => is_separator(char)).filter(word => word.size > 0)
+}
+
+pub spec fn is_word(chars: [Char]) -> Bool {
+  chars.size > 0 and every char in chars { not is_separator(char) }
+}
+
+// The parts that a word is printed in. It's broken only where it reaches the paper's edge.
+pub spec fn broken(word: [Char], width: Width) -> [List<Char>] {
+  claim joined(result) == word
+  claim if word.size > 0 and columns_of(word) <= width { result == [word] }
+
+  last = word.last() else return []
+  continued(broken(word[..word.size - 1], width), last, width)
+}
+
+// Adds a character to the last part if it has room, and otherwise starts a new part.
+spec fn continued(parts: [List<Char>], char: Char, width: Width) -> [List<Char>] {
+  if parts.last() is some(part) and columns_of(part + [char]) <= width {
+    parts[..parts.size - 1] + [part + [char]]
+  } else {
+    parts + [[char]]
+  }
+}
+
+pub spec fn printed_words(text: [Char], width: Width) -> [List<Char>] {
+  words_in(text).flat_map(word => broken(word, width))
+}
+
 // Returns the words of the text. One that's wider than the paper comes in several parts.
 pub fn split(text: [Char], width: Width) -> List<List<Char>> {
   claim every word in result { 0 < columns(word) <= width }
+  claim every word in result { is_word(word) }
+  claim result == printed_words(text, width)
   claim joined(result) == text.filter(char => not is_separator(char))
 
   var words = List<List<Char>>(), word = List<Char>()
   for at, char in text {
     invariant joined(words) + word == text[..at].filter(each => not is_separator(each))
     invariant columns(word) <= width
+    invariant word.is_empty() == (at == 0 or is_separator(text[at - 1]))
+    invariant printed_words(text[..at], width)
+      == if word.is_empty() { words } else { words + [word] }
+
+    proof printed_words_step(text[..at], char, width)
+    prove text[..at + 1] == text[..at] + [char]
 
     if not word.is_empty() and (is_separator(char) or columns(word) + char_columns(char) > width) {
       words.push(replace(edit word, []))

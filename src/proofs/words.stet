@@ -1,0 +1,40 @@
+// Lemmas about the words of a text.
+part of words
+
+// A character is dropped, begins a word, or adds to the last one.
+proof fn words_step(text: [Char], char: Char) {
+  spec before = words_in(text)
+  claim if is_separator(char) {
+    words_in(text + [char]) == before
+  } else if text.size == 0 or is_separator(text[text.size - 1]) {
+    words_in(text + [char]) == before + [[char]]
+  } else {
+    before.last() is some(word)
+      and word.size > 0
+      and words_in(text + [char]) == before[..before.size - 1] + [word + [char]]
+  }
+}
+
+proof fn printed_words_step(text: [Char], char: Char, width: Width) {
+  spec before = printed_words(text, width)
+  claim printed_words(text + [char], width)
+    == if is_separator(char) {
+      before
+    } else if text.size == 0 or is_separator(text[text.size - 1]) {
+      before + [[char]]
+    } else {
+      continued(before, char, width)
+    }
+
+  words_step(text, char)
+  all = words_in(text)
+  prove broken([char], width) == [[char]]
+  if not is_separator(char) and text.size > 0 and not is_separator(text[text.size - 1]) {
+    word = all[all.size - 1]
+    earlier = all[..all.size - 1].flat_map(each => broken(each, width))
+    prove before == earlier + broken(word, width)
+    prove broken(word + [char], width) == continued(broken(word, width), char, width)
+    prove printed_words(text + [char], width) == earlier + broken(word + [char], width)
+    prove broken(word, width).size > 0
+  }
+}
