@@ -1,6 +1,8 @@
 // Wraps a row's words into lines, and aligns each line on the paper.
 import ./field { Field }
-import ./words { Width, columns }
+import ./words { Width, columns, is_word, words_in }
+
+part proofs/line
 
 // What a word begins. `gap` is the least space before it, unless it's first on its line.
 pub table Start | gap: Size {
@@ -37,31 +39,56 @@ pub spec fn words_of(lines: [Line]) -> [Word] {
   lines.flat_map(line => line.spans.map(span => span.word))
 }
 
+pub spec fn text_of(spans: [Span]) -> [Char] {
+  spans.flat_map(span => spaces(span.gap) + span.word.chars)
+}
+
+spec fn spaces(count: Int) -> [Char] { range_list(0, count).map(_ => ' ') }
+
+// The words that a reader finds in the text of these lines, who knows nothing of their spans.
+pub spec fn reading_of(lines: [Line]) -> [List<Char>] {
+  lines.flat_map(line => words_in(text_of(line.spans)))
+}
+
+pub spec fn chars_of(words: [Word]) -> [List<Char>] { words.map(word => word.chars) }
+
+// Whether no word touches the one before it.
+spec fn is_spaced(spans: [Span]) -> Bool {
+  every at in 1..spans.size { spans[at].gap > 0 }
+}
+
 pub fn Span.chars(self) -> List<Char> {
   claim columns(result) == @gap + columns(@word.chars)
-  claim result[@gap..] == @word.chars and every at in 0..@gap { result[at] == ' ' }
+  claim result == spaces(@gap) + @word.chars
 
   List.filled(@gap, ' ') + @word.chars
 }
 
 // Returns what the printer is sent for this line.
 pub fn Line.chars(self) -> List<Char> {
+  claim result == text_of(@spans)
   claim result.size <= columns(result) == width_of(@spans)
 
   @spans.flat_map(span => span.chars())
 }
 
 pub fn lay_out(words: [Word], align: Align, width: Width) -> List<Line> {
-  proved require every word in words { columns(word.chars) <= width }
+  proved require every word in words { is_word(word.chars) and columns(word.chars) <= width }
 
   claim every line in result { width_of(line.spans) <= width }
   claim words_of(result) == words
 
+  // In the text too, no word is lost, moved, split or run into its neighbor.
+  claim reading_of(result) == chars_of(words)
+
   var lines = List<Line>(), done = 0
   while done < words.size {
+    invariant reading_of(lines) == chars_of(words[..done])
+
     var (spans, spare) = first_line(words[done..], width)
     done += spans.size
     justify(edit spans, spare, align)
+    proof spans_read_back(spans)
     lines.push(Line { spans })
   }
 
@@ -75,6 +102,7 @@ fn first_line(words: [Word], width: Width) -> (List<Span>, Size) {
   claim 0 < result.0.size <= words.size
   claim result.0.map(span => span.word) == words[..result.0.size]
   claim width_of(result.0) + result.1 == width
+  claim is_spaced(result.0)
 
   var spans: List<Span> = [Span { gap: 0, word: words[0] }]
   var spare = width - columns(words[0].chars)
@@ -111,6 +139,7 @@ fn justify(edit spans: List<Span>, spare: Size, align: Align) {
 
   claim spans.map(span => span.word) == (old spans).map(span => span.word)
   claim width_of(spans) <= width_of(old spans) + spare
+  claim if is_spaced(old spans) { is_spaced(spans) }
 
   match align {
     :left => {}
@@ -134,6 +163,7 @@ fn has_later(spans: [Span], start: Start) -> Bool {
 fn share_out(edit spans: List<Span>, spare: Size, start: Start) {
   claim spans.map(span => span.word) == (old spans).map(span => span.word)
   claim width_of(spans) <= width_of(old spans) + spare
+  claim if is_spaced(old spans) { is_spaced(spans) }
 
   var unshared = spare
   for at in 1..spans.size {

@@ -4,7 +4,7 @@ import ./line { Line, Span, Word, width_of, words_of }
 import ./money { Amount }
 import ./outline { Cell, Entry, Outline, Row, is_hider }
 import ./sale { Sample }
-import ./words { Width, columns }
+import ./words { Width, columns, is_word }
 
 // `printed` has the lines that each entry of the outline prints, which may be none.
 pub data Receipt { printed: List<List<Line>> }
@@ -97,7 +97,7 @@ pub fn print_row(row: Row, sample: Sample, width: Width) -> List<Line> {
 // A field that has no value in the sample, or none that can be seen, prints nothing, not even its
 // label.
 fn cell_words(cell: Cell, at: Size, sample: Sample, width: Width) -> List<Word> {
-  claim every word in result { columns(word.chars) <= width }
+  claim every word in result { is_word(word.chars) and columns(word.chars) <= width }
   claim has_whole_amounts(result, sample)
   claim has_every_amount(result, [cell], sample)
 
@@ -131,7 +131,9 @@ fn text_words(
   follows_label: Bool,
   width: Width,
 ) -> List<Word> {
-  claim every word in result { columns(word.chars) <= width and word.field == field }
+  claim every word in result {
+    is_word(word.chars) and columns(word.chars) <= width and word.field == field
+  }
 
   parts = words.split(text, width)
   List.filled_by(parts.size, at => Word {

@@ -38,3 +38,28 @@ proof fn printed_words_step(text: [Char], char: Char, width: Width) {
     prove broken(word, width).size > 0
   }
 }
+
+pub proof fn spaces_add_nothing(text: [Char], spaces: [Char]) {
+  require every char in spaces { char == ' ' }
+
+  claim words_in(text + spaces) == words_in(text)
+
+  last = spaces.last() else return
+  earlier = spaces[..spaces.size - 1]
+  spaces_add_nothing(text, earlier)
+  words_step(text + earlier, last)
+  prove text + spaces == text + earlier + [last]
+}
+
+pub proof fn word_is_added(text: [Char], word: [Char]) {
+  require is_word(word), text.size == 0 or is_separator(text[text.size - 1])
+
+  claim words_in(text + word) == words_in(text) + [word]
+
+  earlier = word[..word.size - 1]
+  last = word[word.size - 1]
+  if earlier.size > 0 { word_is_added(text, earlier) }
+  words_step(text + earlier, last)
+  prove text + word == text + earlier + [last]
+  prove word == earlier + [last]
+}
