@@ -1,4 +1,4 @@
-import ./sale { Condition, samples_of }
+import ./sale { Condition, Plan, Sale, samples_of }
 import ./starter
 
 const samples = samples_of(starter.sales)
@@ -34,4 +34,36 @@ test "each condition picks out its own samples" {
     "x.x.x.x.x.",
     ".x.x.x.x.x",
   ]
+}
+
+// The claims about a receipt take each field's value from `value_in`, so they can't check it.
+test "each field has its own value" {
+  plan = Sale { ..starter.sales[1], payment: :installments(Plan { count: 4, each: 55.92 }) }
+  sample = Sample { sale: plan, recipient: :merchant }
+  expect Field.all.map(field => field.value_in(sample)) == [
+    :text("THE OLD LIGHTHOUSE OYSTER BAR & GRILL"),
+    :text("1180 North Harbor Boulevard, Port Townsend"),
+    :text("T0412"),
+    :text("2027-01-09"),
+    :text("21:47"),
+    :text("004217"),
+    :text("INSTALLMENT SALE"),
+    :text("AMERICAN EXPRESS"),
+    :text("****0005"),
+    :text("MARIA DA CONCEIÇÃO ALBUQUERQUE"),
+    :text("A81C07"),
+    :amount(186.40),
+    :amount(37.28),
+    :amount(223.68),
+    :text("4"),
+    :amount(55.92),
+    :absent,
+    :text("X_________________"),
+    :text("Merchant copy"),
+  ]
+
+  refund = samples[8]
+  expect [Field.sale_type, :total, :original_receipt, :copy_name].map(
+    field => field.value_in(refund)
+  ) == [:text("REFUND"), :amount(-64.50), :text("003981"), :text("Customer copy")]
 }

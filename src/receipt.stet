@@ -1,10 +1,10 @@
 // Prints an outline for one sample, on paper of one width.
 import ./field { Field, Value }
-import ./line { Line, Span, Word, width_of, words_of }
+import ./line { Line, Span, Word, chars_of, reading_of, text_of, width_of, words_of }
 import ./money { Amount }
 import ./outline { Cell, Entry, Outline, Row, is_hider }
 import ./sale { Sample }
-import ./words { Width, columns, is_word }
+import ./words { Width, columns, is_word, printed_words, words_in }
 
 // `printed` has the lines that each entry of the outline prints, which may be none.
 pub data Receipt { printed: List<List<Line>> }
@@ -32,6 +32,20 @@ pub fn print(outline: Outline, sample: Sample, width: Width) -> Receipt {
     }
   }
 
+  // The text of a printed row has the words of its cells, in order, and nothing else.
+  claim every at, entry in outline.entries {
+    if entry.part is :row(row) and is_hider(outline.entries, sample, at, none) {
+      reading_of(result.printed[at]) == wording_of(row.cells, sample, width)
+    }
+  }
+
+  // Each of its amounts is in the text of one line, with every digit, and touches nothing else.
+  claim every at, entry in outline.entries {
+    if is_hider(outline.entries, sample, at, none) {
+      shows_every_amount(result.printed[at], entry.cells(), sample)
+    }
+  }
+
   // A row that's printed is laid out by itself, so that a combined row can be tried by itself.
   claim every at, entry in outline.entries {
     if entry.part is :row(row) and is_hider(outline.entries, sample, at, none) {
@@ -46,6 +60,23 @@ pub fn print(outline: Outline, sample: Sample, width: Width) -> Receipt {
     }),
   }
 }
+
+// The words that these cells have to print. An amount is one word, whatever the width.
+pub spec fn wording_of(cells: [Cell], sample: Sample, width: Width) -> [List<Char>] {
+  cells.flat_map(cell => cell_wording(cell, sample, width))
+}
+
+spec fn cell_wording(cell: Cell, sample: Sample, width: Width) -> [List<Char>] {
+  label = printed_words(chars_in(cell.text), width)
+  field = cell.field else return label
+  match field.value_in(sample) {
+    :amount(amount) => label + [money.spelled(amount)]
+    :text(text) if words.can_be_seen(chars_in(text)) => label + printed_words(chars_in(text), width)
+    :text(_) | :absent => []
+  }
+}
+
+spec fn chars_in(text: Str) -> [Char] { text.chars.remaining() }
 
 // Whether each word that comes from an amount is all of that amount.
 pub spec fn has_whole_amounts(words: [Word], sample: Sample) -> Bool {
@@ -64,10 +95,19 @@ pub spec fn has_every_amount(words: [Word], cells: [Cell], sample: Sample) -> Bo
   }
 }
 
+pub spec fn shows_every_amount(lines: [Line], cells: [Cell], sample: Sample) -> Bool {
+  every cell in cells {
+    if cell.field is some(field) and field.value_in(sample) is :amount(amount) {
+      any line in lines { words_in(text_of(line.spans)).has(money.spelled(amount)) }
+    }
+  }
+}
+
 fn print_entry(entry: Entry, sample: Sample, width: Width) -> List<Line> {
   claim every line in result { width_of(line.spans) <= width }
   claim has_whole_amounts(words_of(result), sample)
   claim has_every_amount(words_of(result), entry.cells(), sample)
+  claim shows_every_amount(result, entry.cells(), sample)
   claim if entry.part is :row(row) { result == print_row(row, sample, width) }
 
   match entry.part {
@@ -83,10 +123,13 @@ pub fn print_row(row: Row, sample: Sample, width: Width) -> List<Line> {
   claim every line in result { width_of(line.spans) <= width }
   claim has_whole_amounts(words_of(result), sample)
   claim has_every_amount(words_of(result), row.cells, sample)
+  claim reading_of(result) == wording_of(row.cells, sample, width)
+  claim shows_every_amount(result, row.cells, sample)
 
   var all = List<Word>()
   for at, cell in row.cells {
     invariant has_every_amount(all, row.cells[..at], sample)
+    invariant chars_of(all) == wording_of(row.cells[..at], sample, width)
 
     all.append(cell_words(cell, at, sample, width))
   }
@@ -100,6 +143,7 @@ fn cell_words(cell: Cell, at: Size, sample: Sample, width: Width) -> List<Word> 
   claim every word in result { is_word(word.chars) and columns(word.chars) <= width }
   claim has_whole_amounts(result, sample)
   claim has_every_amount(result, [cell], sample)
+  claim chars_of(result) == cell_wording(cell, sample, width)
 
   label = text_words(cell.text.char_list(), at, none, false, width)
   field = cell.field else return label
@@ -134,6 +178,8 @@ fn text_words(
   claim every word in result {
     is_word(word.chars) and columns(word.chars) <= width and word.field == field
   }
+
+  claim chars_of(result) == printed_words(text, width)
 
   parts = words.split(text, width)
   List.filled_by(parts.size, at => Word {
