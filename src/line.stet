@@ -23,6 +23,9 @@ pub data Word {
   leans_right: Bool,
 }
 
+// Whether this is a part of the field's value that can be seen.
+pub fn Word.shows(self, field: Field) -> Bool { @field == field and words.can_be_seen(@chars) }
+
 // `spread` pushes a line's cells to both edges, or else the label and the value of its only cell.
 pub type Align = left | center | right | spread
 

@@ -6,6 +6,8 @@ import ./outline { Cell, Entry, Outline, Row, is_hider }
 import ./sale { Sample }
 import ./words { Width, columns, is_word, printed_words, words_in }
 
+part proofs/receipt
+
 // `printed` has the lines that each entry of the outline prints, which may be none.
 pub data Receipt { printed: List<List<Line>> }
 
@@ -43,6 +45,13 @@ pub fn print(outline: Outline, sample: Sample, width: Width) -> Receipt {
   claim every at, entry in outline.entries {
     if is_hider(outline.entries, sample, at, none) {
       shows_every_amount(result.printed[at], entry.cells(), sample)
+    }
+  }
+
+  // A field can be seen just where a printed row has it, and the sale has a value to show.
+  claim every at, entry in outline.entries {
+    if is_hider(outline.entries, sample, at, none) {
+      shows_just_its_fields(words_of(result.printed[at]), entry.cells(), sample)
     }
   }
 
@@ -103,11 +112,28 @@ pub spec fn shows_every_amount(lines: [Line], cells: [Cell], sample: Sample) -> 
   }
 }
 
+pub spec fn shows_just_its_fields(words: [Word], cells: [Cell], sample: Sample) -> Bool {
+  every field: Field {
+    words.any(word => word.shows(field))
+      == (cells.any(cell => cell.field == field) and has_value(field, sample))
+  }
+}
+
+// Whether the sale has anything for the field that could be seen.
+pub spec fn has_value(field: Field, sample: Sample) -> Bool {
+  match field.value_in(sample) {
+    :amount(_) => true
+    :text(text) => words.can_be_seen(chars_in(text))
+    :absent => false
+  }
+}
+
 fn print_entry(entry: Entry, sample: Sample, width: Width) -> List<Line> {
   claim every line in result { width_of(line.spans) <= width }
   claim has_whole_amounts(words_of(result), sample)
   claim has_every_amount(words_of(result), entry.cells(), sample)
   claim shows_every_amount(result, entry.cells(), sample)
+  claim shows_just_its_fields(words_of(result), entry.cells(), sample)
   claim if entry.part is :row(row) { result == print_row(row, sample, width) }
 
   match entry.part {
@@ -124,11 +150,16 @@ pub fn print_row(row: Row, sample: Sample, width: Width) -> List<Line> {
   claim has_whole_amounts(words_of(result), sample)
   claim has_every_amount(words_of(result), row.cells, sample)
   claim reading_of(result) == wording_of(row.cells, sample, width)
-  claim shows_every_amount(result, row.cells, sample)
+  claim shows_every_amount(result, row.cells, sample) by {
+    amounts_are_read(result, row.cells, sample, width)
+  }
+
+  claim shows_just_its_fields(words_of(result), row.cells, sample)
 
   var all = List<Word>()
   for at, cell in row.cells {
     invariant has_every_amount(all, row.cells[..at], sample)
+    invariant shows_just_its_fields(all, row.cells[..at], sample)
     invariant chars_of(all) == wording_of(row.cells[..at], sample, width)
 
     all.append(cell_words(cell, at, sample, width))
@@ -144,6 +175,7 @@ fn cell_words(cell: Cell, at: Size, sample: Sample, width: Width) -> List<Word> 
   claim has_whole_amounts(result, sample)
   claim has_every_amount(result, [cell], sample)
   claim chars_of(result) == cell_wording(cell, sample, width)
+  claim shows_just_its_fields(result, [cell], sample)
 
   label = text_words(cell.text.char_list(), at, none, false, width)
   field = cell.field else return label
@@ -180,6 +212,7 @@ fn text_words(
   }
 
   claim chars_of(result) == printed_words(text, width)
+  claim result.any(word => words.can_be_seen(word.chars)) == words.can_be_seen(text)
 
   parts = words.split(text, width)
   List.filled_by(parts.size, at => Word {

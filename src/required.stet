@@ -1,9 +1,12 @@
 // Finds the required fields that are missing from some sample's receipt.
 import ./field { Field }
-import ./outline { Outline, Place }
+import ./line { words_of }
+import ./outline { Outline, Place, is_hider }
 import ./receipt { Receipt }
 import ./sale { Condition, Sample }
 import ./words { Width }
+
+part proofs/required
 
 // `samples` has the positions of the samples that lack the field.
 pub data Flag { field: Field, samples: List<Size> }
@@ -12,11 +15,26 @@ pub data Flag { field: Field, samples: List<Size> }
 pub spec fn is_printed(receipt: Receipt, field: Field) -> Bool {
   any lines in receipt.printed {
     any line in lines {
-      any span in line.spans {
-        span.word.field == field and words.can_be_seen(span.word.chars)
-      }
+      any span in line.spans { span.word.shows(field) }
     }
   }
+}
+
+// Whether the sample has to have the field, but has no value for it or prints no row that holds it.
+// The paper's width plays no part.
+pub spec fn is_lost(outline: Outline, sample: Sample, field: Field) -> Bool {
+  field.is_required_in(sample)
+    and not (receipt.has_value(field, sample) and is_reached(outline, sample, field))
+}
+
+spec fn is_reached(outline: Outline, sample: Sample, field: Field) -> Bool {
+  any at, entry in outline.entries {
+    is_hider(outline.entries, sample, at, none) and entry.cells().any(cell => cell.field == field)
+  }
+}
+
+pub spec fn is_flagged(found: [Flag], field: Field, sample_index: Size) -> Bool {
+  found.any(flag => flag.field == field and flag.samples.has(sample_index))
 }
 
 // This goes by what's printed and not by the outline, so it doesn't matter how a field went
@@ -24,15 +42,30 @@ pub spec fn is_printed(receipt: Receipt, field: Field) -> Bool {
 pub fn flags(outline: Outline, samples: [Sample], width: Width) -> List<Flag> {
   claim every field: Field {
     every at, sample in samples {
-      result.any(flag => flag.field == field and flag.samples.has(at))
+      is_flagged(result, field, at)
         == (field.is_required_in(sample)
           and not is_printed(receipt.print(outline, sample, width), field))
+    }
+  }
+
+  claim every field: Field {
+    every at, sample in samples {
+      is_flagged(result, field, at) == is_lost(outline, sample, field)
     }
   }
 
   claim every flag in result { flag.samples.size > 0 }
 
   receipts = samples.map(sample => receipt.print(outline, sample, width))
+  prove every at, sample in samples {
+    every field: Field {
+      is_printed(receipts[at], field)
+        == (receipt.has_value(field, sample) and is_reached(outline, sample, field))
+    }
+  } by {
+    printed_if_reached(outline, sample, receipts[at])
+  }
+
   Field.all
     .map(field => Flag { field, samples: samples_lacking(field, samples, receipts) })
     .filter(flag => not flag.samples.is_empty())
@@ -56,9 +89,7 @@ fn samples_lacking(field: Field, samples: [Sample], receipts: [Receipt]) -> List
 fn shows(receipt: Receipt, field: Field) -> Bool {
   claim result == is_printed(receipt, field)
 
-  receipt.printed.any(lines => lines.any(line => line.spans.any(span => {
-    span.word.field == field and words.can_be_seen(span.word.chars)
-  })))
+  receipt.printed.any(lines => lines.any(line => line.spans.any(span => span.word.shows(field))))
 }
 
 // Why a field is missing from a sample, and where in the outline it is.

@@ -35,7 +35,7 @@ const blank_signs: List<Char> = ['\u{2800}', '\u{fffc}', '\u{13441}', '\u{13442}
 // Whether the character can be seen by itself. One that can't may still belong in a word, as an
 // accent or a joiner does, so it isn't a separator.
 pub fn is_visible(char: Char) -> Bool {
-  claim if is_separator(char) { not result }
+  claim if is_separator(char) or unicode.is_default_ignorable(char) { not result }
   claim if '!' <= char <= '~' { result }
 
   if char <= '~' { return char > ' ' }
@@ -85,6 +85,7 @@ pub fn split(text: [Char], width: Width) -> List<List<Char>> {
   claim every word in result { 0 < columns(word) <= width }
   claim every word in result { is_word(word) }
   claim result == printed_words(text, width)
+  claim result.any(word => can_be_seen(word)) == can_be_seen(text)
   claim joined(result) == text.filter(char => not is_separator(char))
 
   var words = List<List<Char>>(), word = List<Char>()
