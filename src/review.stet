@@ -1,12 +1,44 @@
 // What's worked out from a template after each change.
 import ./combine { Offer }
+import ./field { Field }
 import ./paper { Usage }
-import ./required { Flag }
+import ./required { Flag, is_flagged, is_lost }
+import ./sale { Recipient, Sample }
 import ./template { Template }
 
 pub data Review { flags: List<Flag>, offers: List<Offer>, usage: List<Usage> }
 
 pub fn of(template: Template) -> Review {
+  // Both copies of every sale are checked, whatever its share of the mix.
+  claim every field: Field {
+    every at, sale in template.sales {
+      is_flagged(result.flags, field, 2 * at)
+          == is_lost(template.outline, Sample { sale, recipient: :customer }, field)
+        and is_flagged(result.flags, field, 2 * at + 1)
+          == is_lost(template.outline, Sample { sale, recipient: :merchant }, field)
+    }
+  }
+
+  // An offer fits on the chosen paper, in both copies of every sale.
+  claim every offer in result.offers {
+    every sale in template.sales {
+      every recipient: Recipient {
+        combine.fits(template.outline, offer.entry, [Sample { sale, recipient }], template.width)
+      }
+    }
+  }
+
+  claim every at in 0..template.outline.entries.size {
+    result.offers.any(offer => offer.entry == at)
+      == combine.is_worth_offering(template.outline, at, template.samples(), template.width)
+  }
+
+  // There's an estimate for the chosen paper, and each is for the width that it names.
+  claim result.usage.any(usage => usage.width == template.width)
+  claim every usage in result.usage {
+    usage == paper.usage(template.outline, template.samples(), usage.width)
+  }
+
   samples = template.samples()
   Review {
     flags: required.flags(template.outline, samples, template.width),
