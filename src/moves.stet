@@ -17,6 +17,70 @@ pub table Refusal | message: Str {
   not_shared      | "Select one of several cells in a row first."
 }
 
+// Whether all that differs is where one entry is. It keeps what it holds and takes in nothing more,
+// and the other entries have the same order, depths and conditions.
+pub spec fn only_entry_moved(before: [Entry], from: Size, after: [Entry], to: Size) -> Bool {
+  if not (from < before.size and to < after.size) { return false }
+  count = family_size(before, from)
+  levels = after[to].depth - before[from].depth
+  family_size(after, to) == count
+    and after[..to] + after[to + count..] == before[..from] + before[from + count..]
+    and every at in 0..count {
+      after[to + at].part == before[from + at].part
+        and after[to + at].depth == before[from + at].depth + levels
+    }
+}
+
+// The number of entries that one entry and its contents take.
+spec fn family_size(entries: [Entry], at: Size) -> Int {
+  claim if at < entries.size { 1 <= result <= entries.size - at }
+  claim if at < entries.size {
+    every inner in at + 1..at + result { entries[inner].depth > entries[at].depth }
+  }
+
+  claim if at < entries.size and at + result < entries.size {
+    entries[at + result].depth <= entries[at].depth
+  }
+
+  if at >= entries.size { return 0 }
+  later = entries[at + 1..]
+  1 + (later.find_where(entry => entry.depth <= entries[at].depth) else later.size)
+}
+
+// Whether all that differs is where one cell is.
+pub spec fn only_cell_moved(
+  before: [Entry],
+  from: Size,
+  index: Size,
+  after: [Entry],
+  to: Size,
+  position: Size,
+) -> Bool {
+  from < before.size
+    and index < before[from].cells().size
+    and to < after.size
+    and position < after[to].cells().size
+    and after[to].cells()[position] == before[from].cells()[index]
+    and without_cell(after, to, position) == without_cell(before, from, index)
+}
+
+// A row that's left with no cells goes too.
+spec fn without_cell(entries: [Entry], at: Size, index: Size) -> [Entry] {
+  if entries.get(at) is some(entry)
+      and entry.part is :row(row)
+      and index < row.cells.size
+      and row.cells.size > 1 {
+    entries.with_item_at(at, Entry {
+      ..entry,
+      part: :row(Row { ..row, cells: row.cells.without(index) }),
+    })
+  } else if at < entries.size {
+    entries.without(at)
+  } else {
+    entries
+  }
+}
+
 // A block takes its contents along. Right is into the block above, and left is out of a block.
 // A cell goes left and right within its row, and up and down to the nearest other row.
 pub fn move(outline: Outline, place: Place, direction: Direction) -> Changed {
@@ -25,6 +89,20 @@ pub fn move(outline: Outline, place: Place, direction: Direction) -> Changed {
   claim if succeeds {
     every cell: Cell {
       copies_of(cell, result.outline.entries) == copies_of(cell, outline.entries)
+    }
+  }
+
+  // What's selected afterward is what moved, and nothing else has changed.
+  claim if succeeds {
+    match (place.cell, result.selected.cell) {
+      (none, none) => only_entry_moved(
+        outline.entries, place.entry, result.outline.entries, result.selected.entry,
+      )
+      (some(index), some(position)) => only_cell_moved(
+        outline.entries, place.entry, index, result.outline.entries, result.selected.entry,
+        position,
+      )
+      else => false
     }
   }
 
@@ -40,6 +118,11 @@ fn move_entry(entries: [Entry], at: Size, direction: Direction) -> Changed {
     every cell: Cell {
       copies_of(cell, result.outline.entries) == copies_of(cell, entries)
     }
+  }
+
+  claim if succeeds {
+    result.selected.cell is none
+      and only_entry_moved(entries, at, result.outline.entries, result.selected.entry)
   }
 
   depth = entries[at].depth
@@ -71,9 +154,20 @@ fn move_entry(entries: [Entry], at: Size, direction: Direction) -> Changed {
 
 // Puts the entries in `start..end` before the one that's now at `to`.
 fn relocate(entries: [Entry], start: Size, end: Size, to: Size, depth_change: Int) -> Changed {
+  proved require start < entries.size and end == start + family_size(entries, start)
+  proved require to <= start or end <= to <= entries.size
+
+  // The entry that comes next mustn't end up inside them.
+  proved require if entries.get(if to == start { end } else { to }) is some(next) {
+    next.depth <= entries[start].depth + depth_change
+  }
+
   claim every cell: Cell {
     copies_of(cell, result.outline.entries) == copies_of(cell, entries)
   }
+
+  claim result.selected.cell is none
+    and only_entry_moved(entries, start, result.outline.entries, result.selected.entry)
 
   moved = deepened(entries[start..end], depth_change)
   if to <= start {
@@ -96,6 +190,13 @@ fn move_cell(entries: [Entry], at: Size, index: Size, direction: Direction) -> C
     }
   }
 
+  claim if succeeds {
+    result.selected.cell is some(position)
+      and only_cell_moved(
+        entries, at, index, result.outline.entries, result.selected.entry, position,
+      )
+  }
+
   match direction {
     :left => swap_cells(entries, at, index, index - 1)
     :right => swap_cells(entries, at, index, index + 1)
@@ -113,10 +214,19 @@ fn move_cell(entries: [Entry], at: Size, index: Size, direction: Direction) -> C
 }
 
 fn swap_cells(entries: [Entry], at: Size, index: Size, other: Int) -> Changed {
+  proved require other == index - 1 or other == index + 1
+
   claim if succeeds {
     every cell: Cell {
       copies_of(cell, result.outline.entries) == copies_of(cell, entries)
     }
+  }
+
+  claim if succeeds {
+    result.selected.cell is some(position)
+      and only_cell_moved(
+        entries, at, index, result.outline.entries, result.selected.entry, position,
+      )
   }
 
   var cells = copy entries[at].cells()
@@ -136,6 +246,11 @@ fn transfer(entries: [Entry], from: Size, index: Size, to: Size, position: Size)
     copies_of(cell, result.outline.entries) == copies_of(cell, entries)
   }
 
+  claim result.selected.cell == position
+    and only_cell_moved(
+      entries, from, index, result.outline.entries, result.selected.entry, position,
+    )
+
   var source = copy entries[from].cells(), target = copy entries[to].cells()
   target.insert(position, source[index])
   source.remove(index)
@@ -153,6 +268,21 @@ pub fn split_off(outline: Outline, place: Place) -> Changed {
     every cell: Cell {
       copies_of(cell, result.outline.entries) == copies_of(cell, outline.entries)
     }
+  }
+
+  claim succeeds == (place.cell is not none and outline.entries[place.entry].cells().size > 1)
+  claim if succeeds {
+    place.cell is some(index)
+      and only_cell_moved(
+        outline.entries,
+        place.entry,
+        index,
+        result.outline.entries,
+        place.entry + 1,
+        0,
+      )
+      and result.outline.entries[place.entry + 1].cells().size == 1
+      and result.outline.entries[place.entry + 1].depth == outline.entries[place.entry].depth
   }
 
   entry = outline.entries[place.entry]
