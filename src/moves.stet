@@ -81,6 +81,31 @@ spec fn without_cell(entries: [Entry], at: Size, index: Size) -> [Entry] {
   }
 }
 
+// Whether there's anywhere to go in that direction.
+spec fn can_move_entry(entries: [Entry], at: Size, direction: Direction) -> Bool {
+  entry = entries.get(at) else return false
+  match direction {
+    :up => at > 0
+    :down => entry.depth > 0 or at + family_size(entries, at) < entries.size
+    :left => entry.depth > 0
+    :right => any block in 0..at {
+      entries[block].part is :block(_)
+        and entries[block].depth == entry.depth
+        and block + family_size(entries, block) == at
+    }
+  }
+}
+
+spec fn can_move_cell(entries: [Entry], at: Size, index: Size, direction: Direction) -> Bool {
+  entry = entries.get(at) else return false
+  match direction {
+    :up => any above in 0..at { entries[above].part is :row(_) }
+    :down => any below in at + 1..entries.size { entries[below].part is :row(_) }
+    :left => index > 0
+    :right => index + 1 < entry.cells().size
+  }
+}
+
 // A block takes its contents along. Right is into the block above, and left is out of a block.
 // A cell goes left and right within its row, and up and down to the nearest other row.
 pub fn move(outline: Outline, place: Place, direction: Direction) -> Changed {
@@ -90,6 +115,11 @@ pub fn move(outline: Outline, place: Place, direction: Direction) -> Changed {
     every cell: Cell {
       copies_of(cell, result.outline.entries) == copies_of(cell, outline.entries)
     }
+  }
+
+  claim succeeds == match place.cell {
+    some(index) => can_move_cell(outline.entries, place.entry, index, direction)
+    none => can_move_entry(outline.entries, place.entry, direction)
   }
 
   // What's selected afterward is what moved, and nothing else has changed.
@@ -114,6 +144,9 @@ pub fn move(outline: Outline, place: Place, direction: Direction) -> Changed {
 }
 
 fn move_entry(entries: [Entry], at: Size, direction: Direction) -> Changed {
+  proved require at < entries.size and entries[0].depth == 0
+
+  claim succeeds == can_move_entry(entries, at, direction)
   claim if succeeds {
     every cell: Cell {
       copies_of(cell, result.outline.entries) == copies_of(cell, entries)
@@ -184,6 +217,9 @@ fn relocate(entries: [Entry], start: Size, end: Size, to: Size, depth_change: In
 }
 
 fn move_cell(entries: [Entry], at: Size, index: Size, direction: Direction) -> Changed {
+  proved require at < entries.size and index < entries[at].cells().size
+
+  claim succeeds == can_move_cell(entries, at, index, direction)
   claim if succeeds {
     every cell: Cell {
       copies_of(cell, result.outline.entries) == copies_of(cell, entries)

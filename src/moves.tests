@@ -1,3 +1,5 @@
+import ./outline { Part }
+import ./sale { Condition }
 import ./sketch { Seed, nested, sketch_of, sketched }
 
 const before = sketched(["a b", "?refund", "  c", "  d", "e"])
@@ -70,5 +72,82 @@ test "the selection follows what's moved" (
     expect selected.part == start.entries[entry].part
     expect end_of(changed.outline.entries, changed.selected.entry) - changed.selected.entry
       == end_of(start.entries, entry) - entry
+  }
+}
+
+// The model is a real tree, with no depths. A path has a position for each level.
+data Node { part: Part, children: List<Node> }
+
+fn flattened(nodes: [Node], depth: Size) -> List<Entry> {
+  nodes.flat_map(node => [Entry { depth, part: node.part }] + flattened(node.children, depth + 1))
+}
+
+// Returns the path of each entry, from the top down.
+fn paths_in(nodes: [Node]) -> List<List<Size>> {
+  var paths = List<List<Size>>()
+  for at, node in nodes {
+    paths.push([at])
+    for inner in paths_in(node.children) { paths.push([at] + inner) }
+  }
+
+  paths
+}
+
+// Returns false if there's nowhere to go.
+fn move_node(edit nodes: List<Node>, path: [Size], direction: Direction) -> Bool {
+  at = path[0]
+  if path.size > 1 {
+    if move_node(edit nodes[at].children, path[1..], direction) { return true }
+    if direction is :right { return false }
+
+    // It's at an end of its block, or was asked to leave it.
+    leaving = nodes[at].children.remove(path[1])
+    nodes.insert(if direction is :up { at } else { at + 1 }, leaving)
+    return true
+  }
+
+  match direction {
+    :up if at > 0 => nodes.swap(at - 1, at)
+    :down if at + 1 < nodes.size => nodes.swap(at, at + 1)
+    :right if at > 0 and nodes[at - 1].part is :block(_) => {
+      entering = nodes.remove(at)
+      nodes[at - 1].children.push(entering)
+    }
+    else => return false
+  }
+
+  true
+}
+
+// Returns every way to nest that many entries. They're numbered from `first`, so no two are alike.
+fn forests(count: Size, first: Size) -> List<List<Node>> {
+  if count == 0 { return [[]] }
+
+  var all = List<List<Node>>()
+  row: Part = :row(Row { align: :left, cells: [Cell { text: "{first}" }] })
+  for rest in forests(count - 1, first + 1) { all.push([Node { part: row, children: [] }] + rest) }
+  for held in 0..count {
+    for children in forests(held, first + 1) {
+      for rest in forests(count - 1 - held, first + 1 + held) {
+        all.push([Node { part: :block(Condition.all[first]), children }] + rest)
+      }
+    }
+  }
+
+  all
+}
+
+test "in every outline of up to six entries, a move lands where it does in a tree" {
+  direction = each(Direction.all)
+  for forest in forests(each(1..7), 0) {
+    start = Outline { entries: flattened(forest, 0) }
+    for entry, path in paths_in(forest) {
+      var model = copy forest
+      if move_node(edit model, path, direction) {
+        expect move(start, Place { entry }, direction).outline.entries == flattened(model, 0)
+      } else {
+        expect move(start, Place { entry }, direction) fails _
+      }
+    }
   }
 }
