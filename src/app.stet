@@ -106,6 +106,15 @@ pub fn App.set_width(edit self, characters: Int) {
 }
 
 pub fn App.move(edit self, direction: Direction) {
+  spec before = old @template.value
+  claim if before.outline.has(old @selected) {
+    if moves.move(before.outline, old @selected, direction) returns changed {
+      @has_only_made(changed, before)
+    } else {
+      @template.value == before
+    }
+  }
+
   if @entries().is_empty() { return }
   @apply(moves.move(@template.outline, @selected, direction) catch refusal {
     @notice = refusal.message
@@ -114,6 +123,15 @@ pub fn App.move(edit self, direction: Direction) {
 }
 
 pub fn App.split_off(edit self) {
+  spec before = old @template.value
+  claim if before.outline.has(old @selected) {
+    if moves.split_off(before.outline, old @selected) returns changed {
+      @has_only_made(changed, before)
+    } else {
+      @template.value == before
+    }
+  }
+
   if @entries().is_empty() { return }
   @apply(moves.split_off(@template.outline, @selected) catch refusal {
     @notice = refusal.message
@@ -210,6 +228,10 @@ pub fn App.list_offers(edit self) {
 }
 
 pub fn App.accept_offer(edit self, index: Size) {
+  spec before = old @template.value
+  claim @template.outline == combine.combined(before.outline, (old @review).offers[index].entry)
+  claim @template.width == before.width and @template.sales == before.sales
+
   entry = @review.offers[index].entry
   @apply(Changed { outline: combine.combined(@template.outline, entry), selected: Place { entry } })
 }
@@ -230,6 +252,12 @@ pub fn App.mark_saved(edit self) {
   } else {
     "Saved, with {missing.with_noun("required field", "required fields")} missing."
   }
+}
+
+// Whether the outline and the selection are those of the change, and the rest is as it was.
+spec fn App.has_only_made(self, changed: Changed, before: Template) -> Bool {
+  @template.value == Template { ..before, outline: changed.outline }
+    and @selected == changed.selected
 }
 
 fn App.apply(edit self, take changed: Changed) {

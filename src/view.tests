@@ -1,6 +1,8 @@
 // A Session runs the view with no terminal.
+import ./moves { Direction }
 import ./outline { Place }
 import ./starter
+import ./template { Template }
 
 const down = "\x1b[B"
 const right = "\x1b[C"
@@ -76,6 +78,13 @@ test "the receipt is laid out again after every move" {
   expect screen_after("jjjllJ").contains(">08:15                 Term T0412│")
   expect screen_after("jjjllo").contains(">08:15                           │")
   expect screen_after("K").contains("That's already at the top.")
+}
+
+test "a goes round the alignments" {
+  expect screen_after("jjjja").contains(">Term T0412                      │")
+  expect screen_after("jjjjaa").contains(">           Term T0412           │")
+  expect screen_after("jjjjaaa").contains(">                      Term T0412│")
+  expect state_after("jjjjaaaa").template.value == starter.first_template
 }
 
 test "a notice goes when an arrow moves the selection" {
@@ -199,4 +208,49 @@ test "no keys or clicks lose the selection, and undo goes all the way back" (cho
 
 test "a screen of any size can be drawn" (columns: u8, rows: u8) {
   _ = screen_after(each("v", "f", "?"), (Int(columns), Int(rows)))
+}
+
+type Step =
+  | move(Direction)
+  | select(u8)
+  | next_cell
+  | split_off
+  | realign
+  | remove
+  | combine
+  | widen
+  | undo
+  | redo
+
+test "undo and redo agree with a plain list of templates" (steps: List<Step>) {
+  var state = App.new(starter.first_template)
+  var history: List<Template> = [starter.first_template], now = 0
+  for step in steps.first_items(40) {
+    match step {
+      :move(direction) => state.move(direction)
+      :select(entry) => state.select_entry(entry % 27)
+      :next_cell => state.step_cell(1)
+      :split_off => state.split_off()
+      :realign => state.realign()
+      :remove => state.remove()
+      :combine => if not state.review.offers.is_empty() { state.accept_offer(0) }
+      :widen => state.set_width(state.template.width + 1)
+      :undo => {
+        state.undo()
+        now = max(now - 1, 0)
+      }
+      :redo => {
+        state.redo()
+        now = min(now + 1, history.size - 1)
+      }
+    }
+
+    if step is not (:undo | :redo) and state.template.value != history[now] {
+      now += 1
+      history = history[..now] + [state.template.value]
+    }
+
+    expect state.template.value == history[now]
+    expect state.has_unsaved_changes() == (history[now] != starter.first_template)
+  }
 }
