@@ -1,6 +1,7 @@
 // A Session runs the view with no terminal.
 import ./moves { Direction }
 import ./outline { Place }
+import ./sale { Sale }
 import ./starter
 import ./template { Template }
 
@@ -147,6 +148,16 @@ test "a required field that slips into a block is flagged at once" {
   expect screen.contains("│ ✗[Total]") and screen.contains("✗ Missing Total")
   expect not screen_after(to_total + "Lnn").contains("✗ Missing Total")
   expect screen_after(to_total + "Lu").contains("No required field is missing")
+}
+
+test "a value that can't be seen is flagged, in the last sale as in any other" {
+  unapproved = Sale { ..starter.sales[0], share: 0, approval_code: "\u{200b}" }
+  var driver = start((160, 30))
+  driver.state = App.new(Template { ..starter.first_template, sales: starter.sales + [unapproved] })
+  screen = driver.press("!\r")
+  expect screen.contains("Approval code is missing from 2 samples")
+    and screen.contains("has no value")
+  expect screen.contains("Sample 11 of 12") and screen.count("✗ Missing Approval code") == 2
 }
 
 test "! goes to a flagged field, and to a sample that lacks it" {

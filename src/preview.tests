@@ -1,0 +1,221 @@
+// These tests read the receipts back off the whole screen, and compare them with the printed lines.
+import ./line { Align }
+import ./outline { Cell, Outline }
+import ./required
+import ./sale { Sale }
+import ./sketch { Seed, nested }
+import ./starter
+import ./template { Template }
+import ./view
+
+// One row of paper on the screen. `lit` is the highlighted part of `text`, without its spaces.
+data Strip { left: Char, text: Text, lit: Text, right: Char }
+
+fn unspaced(text: Str) -> Text { text.replace(" ", "") }
+
+fn is_paper(run: tui.Run) -> Bool {
+  run.style.background == paper_style.background
+    or run.style.background == selected_style.background
+}
+
+fn strip_of(runs: [tui.Run]) -> Strip {
+  chars = runs.map(run => run.text).join("").char_list()
+  lit = runs.filter(run => run.style == selected_style).map(run => run.text).join("")
+  Strip {
+    left: chars[0],
+    text: Text.from_chars(chars[1..chars.size - 1]),
+    lit: unspaced(if chars[0] == '>' { lit.trim_prefix(">") } else { lit }),
+    right: chars[chars.size - 1],
+  }
+}
+
+// Returns the receipts on the screen, from left to right.
+fn receipts_on(screen: Frame) -> List<List<Strip>> {
+  var by_column = Map<Int, List<Strip>>()
+  for row in screen.runs() {
+    var column = 0
+    for runs in row.chunks_by(run => is_paper(run)) {
+      if is_paper(runs[0]) { by_column.get_or_insert(column, []).push(strip_of(runs)) }
+      column += runs.sum(run => tui.display_width(run.text))
+    }
+  }
+
+  by_column.entry_list().sorted_by(entry => entry.key).map(entry => entry.value)
+}
+
+// A terminal has no cell for a character that takes no room, so a frame leaves some of those out.
+fn as_drawn(chars: [Char], width: Width) -> Text {
+  var frame = Frame.new((width, 1))
+  frame.put(0, 0, " ".repeat(width), paper_style)
+  frame.put(0, 0, Text.from_chars(chars), paper_style)
+  drawn = frame.runs()[0].map(run => run.text).join("")
+  if drawn.char_list().filter(char => words.is_visible(char))
+      != chars.filter(char => words.is_visible(char)) {
+    panic("the frame has lost something that can be seen")
+  }
+
+  drawn
+}
+
+// Returns the whole receipt as it should look.
+fn expected_strips(state: App, sample: Sample, width: Width) -> List<Strip> {
+  var strips = List<Strip>()
+  for entry, lines in receipt.print(state.template.outline, sample, width).printed {
+    is_selected = entry == state.selected.entry
+    for each in lines {
+      text = as_drawn(each.chars(), width)
+      lit: Text = if not is_selected {
+        ""
+      } else if state.selected.cell is none {
+        text
+      } else {
+        each.spans
+          .filter(span => span.word.cell == state.selected.cell)
+          .map(span => as_drawn(span.word.chars, width))
+          .join("")
+      }
+
+      strips.push(Strip {
+        left: if is_selected { '>' } else { '│' },
+        text,
+        lit: unspaced(lit),
+        right: '│',
+      })
+    }
+  }
+
+  strips
+}
+
+// Whether the strips are an unbroken part of the receipt, with an arrow at each end where there's
+// more, and have the first line of the selection.
+fn is_view_of(strips: [Strip], whole: [Strip]) -> Bool {
+  selection = whole.find_where(strip => strip.left == '>')
+  for first in 0..=whole.size - strips.size {
+    end = first + strips.size
+    var part = copy whole[first..end]
+    if first > 0 { part[0].right = '↑' }
+    if end < whole.size { part[strips.size - 1].right = '↓' }
+    if strips == part and first <= (selection else first) < end { return true }
+  }
+
+  false
+}
+
+// Returns the receipts to show if there's room. They go round from the chosen sample or width.
+fn lineup(state: App) -> List<(Sample, Width)> {
+  chosen = state.template.width
+  if state.comparison is :sample {
+    samples = state.template.samples()
+    in_order = samples[state.sample_index..] + samples[..state.sample_index]
+    return in_order.map(sample => (sample, chosen))
+  }
+
+  widths = paper.widths_around(chosen)
+  in_order = widths.filter(width => width >= chosen) + widths.filter(width => width < chosen)
+  in_order.map(width => (state.sample(), width))
+}
+
+// Checks every receipt on a screen of that size, and returns how many of them were too long for it.
+fn check_screen(state: App, columns: Size, rows: Size) -> Int {
+  var session = ui.Session.new((columns, rows)), shown = copy state
+  screen = session.render((edit provider) => with ui.View = edit provider { view.show(edit shown) })
+  drawn = receipts_on(screen)
+
+  // The outline takes from 24 to 48 columns.
+  var room = columns - (columns - state.template.width - 3).clamp(24, 48)
+  var next = 0, scrolled_count = 0
+  for (sample, width) in lineup(state) {
+    room -= width + 3
+    if room < 0 { break }
+    whole = expected_strips(state, sample, width)
+    if whole.is_empty() { continue }
+
+    // There's a status line and three of headings, and one more if the receipt lacks a field.
+    is_flagged = not required.flags(state.template.outline, [sample], width).is_empty()
+    free_rows = rows - 4 - Int(is_flagged)
+    if whole.size <= free_rows {
+      expect drawn[next] == whole
+    } else {
+      expect drawn[next].size == free_rows and is_view_of(drawn[next], whole)
+      scrolled_count += 1
+    }
+
+    next += 1
+  }
+
+  expect drawn.size == next
+  scrolled_count
+}
+
+// Checks the screen with each entry and each cell selected in turn.
+fn check_every_selection(state: App, columns: Size, rows: Size) -> Int {
+  var moving = copy state, scrolled_count = 0
+  for entry in 0..max(moving.entries().size, 1) {
+    moving.select_entry(entry)
+    scrolled_count += check_screen(moving, columns, rows)
+    for _ in 0..(moving.entries().get(entry)?.cells().size else 0) {
+      moving.step_cell(1)
+      scrolled_count += check_screen(moving, columns, rows)
+    }
+  }
+
+  scrolled_count
+}
+
+test "the starter is drawn as it's printed, whatever is selected and wherever it's scrolled to" {
+  var state = App.new(starter.first_template)
+  state.step_sample(each(3, 9))
+  if each(false, true) { state.switch_comparison() }
+  expect check_every_selection(state, 160, 30) == 0
+  expect check_every_selection(state, 120, each(6, 13)) > 0
+}
+
+// Characters whose width on a screen isn't simply one, and words that begin with them.
+const awkward: List<Text> = [
+  "ご来店",
+  "e\u{301}",
+  "\u{301}b",
+  "a\u{200b}b",
+  "\u{200b}",
+  "👩\u{200d}🍳",
+  "👩\u{200d}",
+  "❤\u{fe0f}",
+  "\u{fe0f}x",
+  "\u{1f3fd}",
+  "🇯🇵🇺",
+  "\u{600}",
+  "\u{903}x",
+  "\u{1160}",
+  "a\tb\x1b[2J\u{202e}c",
+  "店".repeat(21),
+]
+
+test "awkward text doesn't shift or cover its neighbors when a cell is drawn again" {
+  text = each(awkward)
+  cells = [Cell { text }, Cell { text, field: :total }, Cell { text: "{text} {text}" }]
+  outline = nested([(u8(0), Seed.row(each(Align.all), Cell.of(:time), cells))])
+  state = App.new(Template { ..starter.first_template, outline, width: each(18, 41) })
+  expect check_every_selection(state, 80, 24) == 0
+}
+
+type Columns = Int where 20 <= it <= 200
+type Rows = Int where 6 <= it <= 30
+
+test "any template is drawn as it's printed" (
+  seeds: List<(u8, Seed)>,
+  extra: Sale,
+  width: Width,
+  size: (Columns, Rows),
+  choices: (u8, u8, u8),
+  compares_widths: Bool,
+) {
+  outline = Outline { entries: nested(seeds).entries + starter.first_outline.entries[9..16] }
+  var state = App.new(Template { width, outline, sales: [extra, starter.sales[1]] })
+  (sample, entry, cell) = choices
+  state.step_sample(sample)
+  state.select_entry(entry % outline.entries.size)
+  for _ in 0..cell % 4 { state.step_cell(1) }
+  if compares_widths { state.switch_comparison() }
+  _ = check_screen(state, size.0, size.1)
+}
