@@ -11,6 +11,9 @@ import ./app { App, Save }
 import ./storage { TemplateFile }
 import ./view
 
+claim never uses files except [storage.open, TemplateFile.save, storage.save_aside]
+claim never uses TemplateFile.save except [carry_out]
+
 // Designs a payment receipt. Its template is kept in FILE, or else in receipt.json.
 data Options { file: cli.File? }
 
@@ -23,6 +26,13 @@ type State { app: App, file: TemplateFile }
 
 // If the save fails, the program keeps running, so that the work isn't lost.
 fn carry_out(request: Save, edit state: State) {
+  claim before TemplateFile.save(_, template, overwrites) {
+    template == (old state).app.template.value and overwrites == request.overwrites
+  }
+
+  claim before App.mark_saved(_) { TemplateFile.save returned _ }
+  claim before ui.quit() { TemplateFile.save returned _ }
+
   state.file.save(state.app.template, request.overwrites) catch e {
     if e.reason is :changed { return state.app.open(:confirm_overwrite(request)) }
     state.app.notice = "Not saved: {e}"

@@ -1,6 +1,8 @@
 // These tests run the real main on a simulated machine, beside another run or a failing disk.
 import extra/tui
-import server/scenarios { HostProcess, becomes_true, read_file, start_command }
+import server/scenarios {
+  HostProcess, becomes_true, read_file, remove_file, start_command, write_file,
+}
 import ./main
 import ./starter
 import ./template
@@ -51,6 +53,49 @@ test "of two designers who save at once, one is asked before overwriting the oth
 
     press(second, "y", "Saved.")
     expect saved_width() == if second == wider { 33 } else { 31 }
+  })
+}
+
+test "someone else's change is overwritten only after a y, which counts once" with scenarios {
+  with_saved_template(() => {
+    designer = start_command("till.json", has_terminal: true)
+    press(designer, "+", "33 wide")
+    write_file("till.json", "their work")
+
+    // Neither Enter nor a second s is taken for an answer.
+    press(designer, "s", "has changed")
+    designer.type_text("\rsn")
+    press(designer, "\x1b", "unsaved")
+    expect becomes_true(5s, () => not screen(designer).contains("has changed"))
+    press(designer, "q", "before quitting")
+    press(designer, "s", "has changed")
+    expect read_file("till.json") == "their work"
+
+    designer.type_text("\x1b")
+    expect becomes_true(5s, () => not screen(designer).contains("has changed"))
+    press(designer, "s", "has changed")
+    press(designer, "y", "Saved.")
+    expect saved_width() == 33
+
+    write_file("till.json", "more of their work")
+    press(designer, "+s", "has changed")
+    expect read_file("till.json") == "more of their work"
+  })
+}
+
+test "a file that has appeared or gone since the start is asked about too" with scenarios {
+  with_saved_template(() => {
+    appeared = start_command("new.json", has_terminal: true)
+    press(appeared, "+", "33 wide")
+    write_file("new.json", "their work")
+    press(appeared, "s", "has changed")
+    expect read_file("new.json") == "their work"
+
+    gone = start_command("till.json", has_terminal: true)
+    press(gone, "+", "33 wide")
+    remove_file("till.json")
+    press(gone, "s", "has changed")
+    expect read_file("till.json") is none
   })
 }
 

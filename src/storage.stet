@@ -9,6 +9,17 @@ pub type TemplateFile { path: Path, known: Snapshot }
 
 // A file that doesn't exist yet gives the starter's template, and isn't created until it's saved.
 pub fn open(take path: Path) -> (TemplateFile, Template) {
+  claim never uses files except [file_changes.snapshot]
+
+  // The bytes that the template came from are the ones that a save will expect to find.
+  claim if succeeds {
+    last file_changes.snapshot returned seen and result.0.known == seen
+  }
+
+  claim if succeeds and result.0.known.bytes is some(source) {
+    result.1 == template.from_json(source)
+  }
+
   known = file_changes.snapshot(path)
   opened = if known.bytes is some(source) {
     template.from_json(source)
@@ -21,6 +32,22 @@ pub fn open(take path: Path) -> (TemplateFile, Template) {
 
 // Fails with `changed` if someone else has changed the file, unless it's told to overwrite that.
 pub fn TemplateFile.save(edit self, template: Template, overwrites: Bool) {
+  claim never uses files except [io.save, Snapshot.replace_if_unchanged]
+  claim before io.save(path, written, _) {
+    overwrites and path == old @path and holds(written, template)
+  }
+
+  claim before Snapshot.replace_if_unchanged(expected, path, written, _) {
+    expected == old @known and path == old @path and holds(written, template)
+  }
+
+  claim succeeds == (io.save returned _ or Snapshot.replace_if_unchanged returned _)
+  claim if succeeds {
+    @known.bytes is some(written) and holds(written, template)
+  } else {
+    @known == old @known
+  }
+
   text = template.to_json()
   if overwrites { io.save(@path, text) } else { @known.replace_if_unchanged(@path, text) }
   @known = Snapshot { bytes: text.into_bytes() }
@@ -28,8 +55,17 @@ pub fn TemplateFile.save(edit self, template: Template, overwrites: Bool) {
 
 // Saves the template in a new file, and returns its path.
 pub fn save_aside(template: Template) -> Path {
+  claim never uses files except [io.make_folders, io.save_new]
+  claim before io.save_new(_, written, _) { holds(written, template) }
+  claim if succeeds { io.save_new returned _ }
+
   io.make_folders("unsaved-receipts")
   path: Path = "unsaved-receipts/{Clock.now().ms()}.json"
   io.save_new(path, template.to_json())
   path
+}
+
+// Whether a file with these bytes opens as that template.
+spec fn holds(source: [u8], saved: Template) -> Bool {
+  template.from_json(source) returns opened and opened == saved
 }
