@@ -1,4 +1,5 @@
 // These tests run the real main on a simulated machine, beside another run or a failing disk.
+import sim
 import extra/tui
 import server/scenarios {
   HostProcess, becomes_true, read_file, remove_file, start_command, write_file,
@@ -96,6 +97,31 @@ test "a file that has appeared or gone since the start is asked about too" with 
     remove_file("till.json")
     press(gone, "s", "has changed")
     expect read_file("till.json") is none
+  })
+}
+
+test "a save doesn't replace an overwrite that's made at the same moment" with scenarios {
+  with_saved_template(() => {
+    wider = start_command("till.json", has_terminal: true)
+    narrower = start_command("till.json", has_terminal: true)
+    press(wider, "+", "33 wide")
+    press(narrower, "-s", "Saved.")
+    press(narrower, "-", "30 wide")
+    press(wider, "s", "has changed")
+
+    simulate(only: [:slow], () => {
+      sim.set_max_delay(1s)
+      wider.type_text("y")
+      narrower.type_text("s")
+      expect becomes_true(10m, () => screen(wider).contains("Saved."))
+      expect becomes_true(
+        10m,
+        () => ["Saved.", "has changed"].any(text => screen(narrower).contains(text)),
+      )
+    })
+
+    // Only `wider` was told to overwrite. So it went second, or else `narrower` is asking.
+    expect saved_width() == 33
   })
 }
 

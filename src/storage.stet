@@ -32,16 +32,13 @@ pub fn open(take path: Path) -> (TemplateFile, Template) {
 
 // Fails with `changed` if someone else has changed the file, unless it's told to overwrite that.
 pub fn TemplateFile.save(edit self, template: Template, overwrites: Bool) {
-  claim never uses files except [io.save, Snapshot.replace_if_unchanged]
-  claim before io.save(path, written, _) {
-    overwrites and path == old @path and holds(written, template)
-  }
-
+  claim never uses files except [io.update, Snapshot.replace_if_unchanged]
+  claim before io.update(path, _, _, _) { overwrites and path == old @path }
   claim before Snapshot.replace_if_unchanged(expected, path, written, _) {
     expected == old @known and path == old @path and holds(written, template)
   }
 
-  claim succeeds == (io.save returned _ or Snapshot.replace_if_unchanged returned _)
+  claim succeeds == (io.update returned _ or Snapshot.replace_if_unchanged returned _)
   claim if succeeds {
     @known.bytes is some(written) and holds(written, template)
   } else {
@@ -49,7 +46,17 @@ pub fn TemplateFile.save(edit self, template: Template, overwrites: Bool) {
   }
 
   text = template.to_json()
-  if overwrites { io.save(@path, text) } else { @known.replace_if_unchanged(@path, text) }
+  if overwrites {
+    // Unlike `io.save`, this takes turns with another designer's save, so neither is lost.
+    io.update(@path, _ => {
+      claim holds(result, template)
+
+      template.to_json().into_bytes()
+    })
+  } else {
+    @known.replace_if_unchanged(@path, text)
+  }
+
   @known = Snapshot { bytes: text.into_bytes() }
 }
 
