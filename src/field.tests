@@ -15,6 +15,35 @@ test "some fields are required only on some receipts" {
     == ["Tipped credit, merchant copy", "Large sale, merchant copy", "Refund, merchant copy"]
 }
 
+// The claims about flags take this list from `is_required_in`, so they can't check it.
+test "exactly these fields are required" {
+  everywhere: List<Field> = [
+    :merchant_name,
+    :terminal,
+    :date,
+    :time,
+    :receipt_number,
+    :sale_type,
+    :card_number,
+    :approval_code,
+    :total,
+  ]
+  required = samples.map(sample => Field.all.filter(field => field.is_required_in(sample)))
+  expect required.all(fields => fields.first_items(everywhere.size) == everywhere)
+  expect required.map(fields => fields[everywhere.size..].map(field => field.name).join(" ")) == [
+    "",
+    "copy_name",
+    "",
+    "signature copy_name",
+    "installment_count installment_amount",
+    "installment_count installment_amount copy_name",
+    "installment_count installment_amount",
+    "installment_count installment_amount signature copy_name",
+    "original_receipt",
+    "original_receipt signature copy_name",
+  ]
+}
+
 test "a field has a value wherever it's required" (field: Field, sample: Sample) {
   if field.is_required_in(sample) { expect field.value_in(sample) is not :absent }
 }
