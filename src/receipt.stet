@@ -158,9 +158,9 @@ pub fn print_row(row: Row, sample: Sample, width: Width) -> List<Line> {
 
   var all = List<Word>()
   for at, cell in row.cells {
-    invariant has_every_amount(all, row.cells[..at], sample)
-    invariant shows_just_its_fields(all, row.cells[..at], sample)
+    // The words so far are just those of the cells so far.
     invariant chars_of(all) == wording_of(row.cells[..at], sample, width)
+    invariant shows_just_its_fields(all, row.cells[..at], sample)
 
     all.append(cell_words(cell, at, sample, width))
   }

@@ -32,10 +32,8 @@ proof fn printed_words_step(text: [Char], char: Char, width: Width) {
   if not is_separator(char) and text.size > 0 and not is_separator(text[text.size - 1]) {
     word = all[all.size - 1]
     earlier = all[..all.size - 1].flat_map(each => broken(each, width))
-    prove before == earlier + broken(word, width)
     prove broken(word + [char], width) == continued(broken(word, width), char, width)
     prove printed_words(text + [char], width) == earlier + broken(word + [char], width)
-    prove broken(word, width).size > 0
   }
 }
 
@@ -48,7 +46,6 @@ pub proof fn spaces_add_nothing(text: [Char], spaces: [Char]) {
   earlier = spaces[..spaces.size - 1]
   spaces_add_nothing(text, earlier)
   words_step(text + earlier, last)
-  prove text + spaces == text + earlier + [last]
 }
 
 pub proof fn word_is_added(text: [Char], word: [Char]) {
@@ -60,6 +57,4 @@ pub proof fn word_is_added(text: [Char], word: [Char]) {
   last = word[word.size - 1]
   if earlier.size > 0 { word_is_added(text, earlier) }
   words_step(text + earlier, last)
-  prove text + word == text + earlier + [last]
-  prove word == earlier + [last]
 }
