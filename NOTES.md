@@ -37,6 +37,6 @@
 - A receipt that's too wide for the window isn't shown, since clipping it could cut an amount.
 - A template that lacks a required field can be saved, with a warning.
 - A file that isn't a valid template isn't opened, and the exit code is 1. Saving over a file that has
-  changed on disk asks first.
+  changed, appeared or gone on disk asks first, each time.
 - Quitting asks about unsaved changes. After Ctrl-C or a signal, they go in a new file in
   unsaved-receipts/, in the working folder, or are printed if that fails.

@@ -29,26 +29,62 @@ The template is JSON, and holds the sample sales too. To preview your own mercha
 it and edit its `sales`.
 
 ## What's proved
-For any outline, sample and width:
-- No line of a receipt is wider than the paper.
-- Every amount in a printed row is laid out whole, on one line.
-- Splitting a text into words loses only spaces and control characters, and wrapping a row keeps all
-  of its words in order.
+These hold for any outline, sales and width. They don't rule out a panic, which undoes the key that
+caused it.
+
+**Receipts**
+- No line's text is wider than the paper.
+- Every amount in a printed row is in the text of one line, with its sign, commas and every digit,
+  and it touches no other word.
+- A printed row's text has the words of its labels, texts and values, in order, and no others. A word
+  is broken only if it's wider than the paper, and an amount never is. A field with no value that can
+  be seen prints nothing.
 - Nothing is printed from inside a block whose condition fails.
-- A field is flagged for a sample exactly when it's required there and isn't on that receipt.
-- Two rows are offered for combining only if, joined, they take at most one line in every sample.
-- A move, splitting a cell off and combining rows never lose or repeat a cell.
-- The flags, offers and estimates that the screen draws from are those of the current template.
-- The JSON that's written for a template reads back as that template.
+
+**Checks**
+- A field is flagged for a sample exactly when it's required there and nothing of it can be seen on
+  that receipt. That's just when no printed row holds it, or the sale has no value that can be seen.
+- Two rows are offered for combining exactly when they're neighbors in one block and, joined, they
+  take at most one line in every sample and save a line in some.
+- Both checks cover both copies of every sale, at the chosen width. The flags, offers and estimates
+  that the screen draws from are those of the current template.
+
+**Changes**
+- A move changes only the place of what's moved, and a row that loses its last cell goes. A block keeps
+  its contents and takes in no others, and every other row, divider, blank line and condition stays
+  as it was, in order. The same goes for splitting a cell off.
+- A move is refused only if there's nowhere to go, and then the template doesn't change.
+- Combining puts the two rows' cells in one row, in order, which prints for the same samples. Nothing
+  else in the template changes.
+
+**Saving**
+- The JSON that's written for a template reads back as that template, and a save writes just that.
+- Unless it's told to overwrite, a save asks that the file be replaced only if it still holds what was
+  last read or written here. The template counts as saved, and "save and quit" quits, only once the
+  write has succeeded.
+- Nothing else writes a file, except that rescued changes go in a new one.
+
+## Where the proofs stop
+The claims share these definitions with the code, so they're only tested:
+- Which fields a sample requires, which value each field has, and what each condition means.
+- Which characters are spaces, how wide each is, and which can be seen. It's proved that printable
+  ASCII can be, and that spaces, control characters and Unicode's ignorable characters, such as a
+  zero-width space, can't. Whether a printer has a glyph for a character isn't known.
+
+The proofs end at a line's characters, and at the calls that write a file. Another program's write in
+the instant between a save's last look at the file and its replacing it can still be lost. Two runs of
+this program take turns.
 
 ## What's only tested
-- Which fields a sample requires, what each condition means, and the digits of an amount.
-- That a row prints all of its labels and texts, where it breaks, how it's aligned, and joining its
-  laid-out words into a line of text.
-- The paper estimate, the reason given for a flag, and that every pair which fits and saves a line is
-  offered.
-- Where a move lands, the other edits, undo, the keys and the screen.
-- Saving to disk, including when the disk fails or two designers save at once.
+- That the receipts on the screen are the printed lines, for generated templates, windows and
+  selections, and when they're scrolled. An open dialog covers part of them.
+- Where a row's lines break between words, how they're aligned, and what a divider looks like.
+- The paper estimate, the saving shown with an offer, and the reason given for a flag.
+- Where a move lands. For rows and blocks, that's compared with a tree, in every nesting of up to six
+  entries.
+- The other edits, undo and redo, the keys and the rest of the screen.
+- That a save is told to overwrite only after `y`, and what's on disk when the disk fails or two
+  designers save at once.
 
 That blocks are properly nested and that no row is empty are checked at run time, on every edit and
 when a file is opened.
