@@ -29,8 +29,8 @@ The template is JSON, and holds the sample sales too. To preview your own mercha
 it and edit its `sales`.
 
 ## What's proved
-These hold for any outline, sales and width. They don't rule out a panic, which undoes the key that
-caused it.
+These hold for any outline, sales and width. They don't rule out a panic. One while you're editing
+undoes the key that caused it.
 
 **Receipts**
 - No line's text is wider than the paper.
@@ -82,7 +82,8 @@ this program take turns.
 - The paper estimate, the saving shown with an offer, and the reason given for a flag.
 - Where a move lands. For rows and blocks, that's compared with a tree, in every nesting of up to six
   entries.
-- The other edits, undo and redo, the keys and the rest of the screen.
+- The other edits, undo and redo, that the selection stays in the outline, the keys and the rest of
+  the screen.
 - That a save is told to overwrite only after `y`, and what's on disk when the disk fails or two
   designers save at once.
 
