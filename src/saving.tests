@@ -138,3 +138,23 @@ test "whatever fails, the file holds the old template or the new one" with scena
     expect saved_width() == 33 or (saved_width() == 32 and not is_confirmed)
   })
 }
+
+// Returns the width of the template that a stopped designer says it has put aside.
+fn rescued_width(designer: HostProcess) -> Int? {
+  expect designer.wait_for_exit(10m) is not none
+  (_, rest) = (designer.terminal_output() + designer.stderr()).cut_text("changes are in ")
+  template.from_json(try read_file((try rest).lines()[0])).width
+}
+
+test "two designers who are stopped at once both have their changes put aside" with scenarios {
+  with_saved_template(() => {
+    wider = start_command("till.json", has_terminal: true)
+    narrower = start_command("till.json", has_terminal: true)
+    press(wider, "+", "33 wide")
+    press(narrower, "-", "31 wide")
+
+    wider.signal(:hup)
+    narrower.signal(:hup)
+    expect (rescued_width(wider), rescued_width(narrower)) == (33, 31)
+  })
+}
