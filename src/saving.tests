@@ -1,5 +1,6 @@
 // These tests run the real main on a simulated machine, beside another run or a failing disk.
 import sim
+import tasks
 import extra/tui
 import server/scenarios {
   HostProcess, becomes_true, read_file, remove_file, start_command, write_file,
@@ -156,5 +157,29 @@ test "two designers who are stopped at once both have their changes put aside" w
     wider.signal(:hup)
     narrower.signal(:hup)
     expect (rescued_width(wider), rescued_width(narrower)) == (33, 31)
+  })
+}
+
+type Stop = ctrl_c | hang_up | terminate
+type Pause = Int where 0 <= it <= 3
+
+test "however and whenever designers are stopped, each one's changes are put aside" (
+  stops: [(Stop, Pause); 4],
+) with scenarios {
+  with_saved_template(() => {
+    designers = List.filled_by(stops.size, _ => start_command("till.json", has_terminal: true))
+    for at, designer in designers { press(designer, "+".repeat(at + 1), "{33 + at} wide") }
+
+    for at, (stop, pause) in stops {
+      _ = tasks.sleep(1ms * pause)
+      match stop {
+        :ctrl_c => designers[at].type_text("\x03")
+        :hang_up => designers[at].signal(:hup)
+        :terminate => designers[at].signal(:term)
+      }
+    }
+
+    for at, designer in designers { expect rescued_width(designer) == 33 + at }
+    expect saved_width() == 32
   })
 }
