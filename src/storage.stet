@@ -67,9 +67,18 @@ pub fn save_aside(template: Template) -> Path {
   claim if succeeds { io.save_new returned _ }
 
   io.make_folders("unsaved-receipts")
-  path: Path = "unsaved-receipts/{Clock.now().ms()}.json"
-  io.save_new(path, template.to_json())
-  path
+
+  // Runs that one signal stops all get here in the same millisecond, so the name may be taken.
+  var number = Clock.now().ms()
+  loop {
+    path: Path = "unsaved-receipts/{number}.json"
+    io.save_new(path, template.to_json()) catch io.Error { reason: :exists, .. } {
+      number += 1
+      continue
+    }
+
+    return path
+  }
 }
 
 // Whether a file with these bytes opens as that template.
