@@ -72,4 +72,7 @@ entries *= 3000 // len(entries)
 with open("till.json", "w") as file:
     json.dump(template, file)
 
-check_rescue(signal.SIGTERM, b"w" * 3000)
+# Each of these keys has the whole template reviewed again, and leaves the outline as it is.
+for stop in [signal.SIGTERM, signal.SIGHUP, signal.SIGINT]:
+    for keys in [b"ww", b"+-", b"wu"]:
+        check_rescue(stop, keys * 1500)
