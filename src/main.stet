@@ -5,6 +5,7 @@ import cli
 import io
 import json
 import screen_io { ScreenIo }
+import tasks
 import terminal
 import extra/term_ui as ui
 import ./app { App, Save }
@@ -47,6 +48,9 @@ fn carry_out(request: Save, edit state: State) {
 fn run_on_screen(edit state: State) -> ui.Ending {
   (ending, received) = terminal.full_screen(time_to_stop, screen => with ScreenIo = screen.io() {
     ui.run(edit state, (edit draft, edit provider) => with ui.View = edit provider {
+      // After a signal, keys that are still waiting mustn't use up the time to stop.
+      if not tasks.yield_now() { return }
+
       view.show(edit draft.app)
       if draft.app.requested_save.take() is some(request) { carry_out(request, edit draft) }
     })

@@ -54,7 +54,11 @@ def check_rescue(stop, waiting_keys):
 
     [path] = glob.glob("unsaved-receipts/*") or [None]
     assert path, f"the changes were lost at {stop.name}, behind {waiting_keys[:4]}"
-    assert program.stderr.read().decode() == f"receipt-designer: your unsaved changes are in {path}\n"
+
+    # On a busy machine, the runtime first remarks on any key that took over 100 ms.
+    said = program.stderr.read().decode()
+    assert said.splitlines()[-1] == f"receipt-designer: your unsaved changes are in {path}", said
+    assert "panic" not in said, said
     with open(path) as file:
         assert json.load(file)["outline"]["entries"] == entries[1:]
 
