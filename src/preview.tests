@@ -219,3 +219,15 @@ test "any template is drawn as it's printed" (
   if compares_widths { state.switch_comparison() }
   _ = check_screen(state, size.0, size.1)
 }
+
+fn screen_after(edit state: App, keys: Str, size: (Int, Int)) -> Frame {
+  var session = ui.Session.new(size)
+  session.send_keys(keys)
+  session.render((edit provider) => with ui.View = edit provider { view.show(edit state) })
+}
+
+test "a dialog doesn't leave the end of an amount showing" {
+  var state = App.new(starter.first_template)
+  screen = screen_after(edit state, "nnnnnnf", (150, 24)).text()
+  expect screen.count("92.00") == screen.count("$1,249,992.00")
+}
