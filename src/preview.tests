@@ -231,3 +231,26 @@ test "a dialog doesn't leave the end of an amount showing" {
   screen = screen_after(edit state, "nnnnnnf", (150, 24)).text()
   expect screen.count("92.00") == screen.count("$1,249,992.00")
 }
+
+fn paper_in(row: [tui.Run]) -> Text {
+  row.filter(run => is_paper(run)).map(run => run.text).join("")
+}
+
+// These open each kind of dialog, once a required field has been deleted.
+const openers: List<Text> = ["f", "r", "r\r", "e", "b", "jjjjjje", "!", "c", "m", "m\r", "?", "q"]
+
+test "under any dialog, a line of paper is seen whole or not at all" (
+  width: Width,
+  size: (Columns, Rows),
+  sample: u8,
+) {
+  var state = App.new(Template { ..starter.first_template, width })
+  state.step_sample(sample)
+  state.remove()
+  covered = screen_after(edit state, each(openers), size).runs()
+  state.close()
+  bare = screen_after(edit state, "", size).runs()
+  for at, row in covered {
+    expect paper_in(row) == "" or paper_in(row) == paper_in(bare[at])
+  }
+}
