@@ -11,35 +11,42 @@ import ./sale { Condition }
 import ./words
 
 const muted = Style { dim: true }
+const contents_columns = 76
 
 pub fn show(edit state: App) {
   dialog = state.dialog else return
-  ui.dialog("{dialog}", title(state, dialog), width: :fixed(74), () => {
+
+  // It's as wide as the window, since beside a narrower one, part of an amount could show.
+  ui.dialog("{dialog}", title(state, dialog), width: :fill, () => {
     if ui.is_pressed(:escape) { state.close() }
-    match dialog {
-      :add(target) => add(edit state, target)
-      :add_text(target) => if prompt_for_text(edit state, may_be_blank: false) {
-        state.add_cell(target, Cell { text: state.typed })
-      }
-      :edit_text => if prompt_for_text(
-        edit state,
-        may_be_blank: state.selected_cell().field is not none,
-      ) {
-        state.set_text(state.typed)
-      }
-      :add_block => if pick_condition(edit state) is some(condition) { state.add_block(condition) }
-      :edit_block => if pick_condition(edit state) is some(condition) {
-        state.set_condition(condition)
-      }
-      :flags => flags(edit state)
-      :offers => offers(edit state)
-      :mix => mix(edit state)
-      :share(sale_index) => share(edit state, sale_index)
-      :help => help()
-      :confirm_quit => confirm_quit(edit state)
-      :confirm_overwrite(save) => confirm_overwrite(edit state, save)
-    }
+    ui.column(width: :fixed(contents_columns), () => contents(edit state, dialog))
   })
+}
+
+fn contents(edit state: App, dialog: Dialog) {
+  match dialog {
+    :add(target) => add(edit state, target)
+    :add_text(target) => if prompt_for_text(edit state, may_be_blank: false) {
+      state.add_cell(target, Cell { text: state.typed })
+    }
+    :edit_text => if prompt_for_text(
+      edit state,
+      may_be_blank: state.selected_cell().field is not none,
+    ) {
+      state.set_text(state.typed)
+    }
+    :add_block => if pick_condition(edit state) is some(condition) { state.add_block(condition) }
+    :edit_block => if pick_condition(edit state) is some(condition) {
+      state.set_condition(condition)
+    }
+    :flags => flags(edit state)
+    :offers => offers(edit state)
+    :mix => mix(edit state)
+    :share(sale_index) => share(edit state, sale_index)
+    :help => help()
+    :confirm_quit => confirm_quit(edit state)
+    :confirm_overwrite(save) => confirm_overwrite(edit state, save)
+  }
 }
 
 fn title(state: App, dialog: Dialog) -> Text {
