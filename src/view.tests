@@ -265,3 +265,16 @@ test "undo and redo agree with a plain list of templates" (steps: List<Step>) {
     expect state.has_unsaved_changes() == (history[now] != starter.first_template)
   }
 }
+
+// Types the keys, and returns the text of what's highlighted.
+fn Driver.highlight_after(edit self, keys: Str) -> Text {
+  @session.send_keys(keys)
+  edit state = @state
+  frame = @session.render((edit provider) => with ui.View = edit provider { show(edit state) })
+  ui.highlighted_text(frame)
+}
+
+test "in a short window, the field that Enter would add can be seen" {
+  var driver = start((80, 12))
+  expect driver.highlight_after("f" + "j".repeat(15)).contains("[Installment count]")
+}
