@@ -77,12 +77,12 @@ fn pick(edit state: App, count: Size, item: fn(Size) -> (Text, Text)) -> Size? {
     "choices",
     count,
     state.choice,
-    height: :fixed(min(count, 14)),
-    at => ui.row(gap: 2, () => {
+    height: :at_most(14),
+    at => ui.with_size(height: :fit, (columns, _) => ui.row(gap: 2, () => {
       (name, remark) = item(at)
       ui.label(name, width: :fill)
-      ui.label(remark, style: muted)
-    }),
+      ui.label(remark, style: muted, width: :at_most(columns / 2))
+    })),
   )
 
   ui.label("Enter choose  Esc close", style: muted)
