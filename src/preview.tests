@@ -254,3 +254,15 @@ test "under any dialog, a line of paper is seen whole or not at all" (
     expect paper_in(row) == "" or paper_in(row) == paper_in(bare[at])
   }
 }
+
+// A row that takes that many lines on the narrowest paper.
+fn long_row(line_count: Size) -> (u8, Seed) {
+  text = List.filled_by(line_count, at => "line-{at + 1}-of-text").join(" ")
+  (u8(0), Seed.row(:left, Cell { text }, []))
+}
+
+test "the end of a long footer can be seen" {
+  outline = Outline { entries: starter.first_outline.entries + nested([long_row(12)]).entries }
+  var state = App.new(Template { ..starter.first_template, outline, width: 18 })
+  expect screen_after(edit state, "j".repeat(30), (80, 24)).text().contains(">line-12-of-text")
+}
