@@ -266,3 +266,25 @@ test "the end of a long footer can be seen" {
   var state = App.new(Template { ..starter.first_template, outline, width: 18 })
   expect screen_after(edit state, "j".repeat(30), (80, 24)).text().contains(">line-12-of-text")
 }
+
+test "every line of the selected row can be seen, and all at once if there's room" {
+  (line_count, rows) = (each(1, 2, 7, 8, 9, 16, 17, 30), each(6, 13, 21))
+  others = List.filled(20, (u8(0), Seed.divider))
+  above = each(0, 1, 20)
+  outline = nested(others[..above] + [long_row(line_count)] + others[..each(0, 20)])
+  var state = App.new(Template { ..starter.first_template, outline, width: 18 })
+  state.select_entry(above)
+
+  // The headings, the missing fields and the status line take five rows.
+  page_count = line_count.ceil_div(rows - 5)
+  first_page = screen_after(edit state, "", (60, rows))
+  var seen = Set<Text>()
+  for _ in 0..page_count {
+    strips = receipts_on(screen_after(edit state, "", (60, rows)))[0]
+    seen.extend(strips.filter(strip => strip.left == '>').map(strip => strip.text))
+    _ = screen_after(edit state, "p", (60, rows))
+  }
+
+  expect seen.size == line_count
+  expect receipts_on(screen_after(edit state, "", (60, rows))) == receipts_on(first_page)
+}
