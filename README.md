@@ -19,6 +19,7 @@ uses receipt.json. A wider window shows more receipts side by side.
 | `e` `a` `o` | Edit a label, text or condition, change the alignment, or give a cell its own row. |
 | `x` `B` `u` `U` | Delete, remove a block but keep its contents, undo, redo. |
 | `n` `N` `w` `+` `-` `v` | Choose the sample and the width, and whether to compare samples or widths. |
+| `p` | Preview the next part of a row that's taller than the window. |
 | `!` `c` `m` | Go to a missing field, combine rows, or change the mix of sales. |
 | `s` `q` `?` | Save, quit, list the keys. |
 

@@ -46,6 +46,9 @@ pub type App {
   future: List<Version> = [],
   // In an empty outline, this is entry 0.
   pub readonly selected: Place = Place { entry: 0 },
+  // How many windowfuls the preview has gone on through the selected row, if that's too tall for
+  // it.
+  pub readonly page: Size = 0,
   pub readonly sample_index: Size = 0,
   pub readonly comparison: Comparison = :sample,
   // What the last key did, or why it did nothing.
@@ -74,9 +77,14 @@ pub fn App.selected_cell(self) -> Cell {
   @entries()[@selected.entry].cells()[@selected.cell else 0]
 }
 
+fn App.select(edit self, place: Place) {
+  @selected = place
+  @page = 0
+}
+
 pub fn App.select_entry(edit self, entry: Int) {
   if entry != @selected.entry and 0 <= entry < @entries().size {
-    @selected = Place { entry }
+    @select(Place { entry })
     @notice.clear()
   }
 }
@@ -87,6 +95,8 @@ pub fn App.step_cell(edit self, step: Int) {
   cell = (@selected.cell else -1) + step
   if cell < entry.cells().size { @selected.cell = Size.of(cell) }
 }
+
+pub fn App.next_page(edit self) { @page += 1 }
 
 pub fn App.step_sample(edit self, step: Int) {
   @sample_index = (@sample_index + step).floor_mod(@template.samples().size)
@@ -208,7 +218,7 @@ pub fn App.list_flags(edit self) {
 pub fn App.go_to(edit self, flag: Flag) {
   @sample_index = flag.samples[0]
   if @cause_of(flag).place() is some(place) {
-    @selected = place
+    @select(place)
   } else {
     @notice = "Press f or r to add {flag.field.title}."
   }
@@ -266,10 +276,7 @@ fn App.apply(edit self, take changed: Changed) {
 
 // Every change to the template goes through here, so that it can be undone.
 fn App.commit(edit self, take template: Template, selected: Place) {
-  if template == @template.value {
-    @selected = selected
-    return
-  }
+  if template == @template.value { return @select(selected) }
 
   @past.push(@switch_to(Version { template: Frozen.of(template), selected }))
   @future.clear()
@@ -288,6 +295,7 @@ pub fn App.redo(edit self) {
 // Returns the version that it replaces.
 fn App.switch_to(edit self, take version: Version) -> Version {
   @review = Frozen.of(review.of(version.template))
+  @page = 0
   Version {
     template: replace(edit @template, version.template),
     selected: replace(edit @selected, version.selected),

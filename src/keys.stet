@@ -31,6 +31,7 @@ pub table Command | key: Char | help: Str {
   wider           | '+'       | "one character wider"
   narrower        | '-'       | "one character narrower"
   compare         | 'v'       | "compare samples or widths"
+  next_page       | 'p'       | "preview more of a tall row"
   save            | 's'       | "save"
   list_keys       | '?'       | "show these keys"
   quit            | 'q'       | "quit"
@@ -82,6 +83,7 @@ fn perform(edit state: App, command: Command) {
     :wider => state.set_width(state.template.width + 1)
     :narrower => state.set_width(state.template.width - 1)
     :compare => state.switch_comparison()
+    :next_page => state.next_page()
     :list_keys => state.open(:help)
     :save => state.requested_save = Save {}
     :quit => if state.has_unsaved_changes() { state.open(:confirm_quit) } else { ui.quit() }

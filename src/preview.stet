@@ -81,16 +81,24 @@ fn show_card(state: App, sample: Sample, card: Card) {
       )
     }
 
-    ui.canvas((edit frame) => draw_receipt(edit frame, printed, width, state.selected))
+    ui.canvas((edit frame) => draw_receipt(edit frame, printed, width, state.selected, state.page))
   })
 }
 
-// A receipt that's too long for the frame is scrolled to the selected entry.
-fn draw_receipt(edit frame: Frame, receipt: Receipt, width: Width, selected: Place) {
-  line_count = receipt.line_count()
-  selected_line = receipt.printed.first_items(selected.entry).sum(lines => lines.size)
-  first = max(min(selected_line - frame.rows / 2, line_count - frame.rows), 0)
+// Returns how far to scroll a receipt so that all of the selected entry is in view. One that's
+// taller than the rows is shown a page at a time, and after its last page comes its first.
+fn first_line_shown(receipt: Receipt, entry: Size, page: Size, rows: Size) -> Int {
+  if rows == 0 { return 0 }
+  above = receipt.printed.first_items(entry).sum(lines => lines.size)
+  height = receipt.printed.get(entry)?.size else 0
+  start = above + page % max(height.ceil_div(rows), 1) * rows
+  end = min(start + rows, above + height)
+  wanted = max(start - rows / 2, end - rows)
+  max(min(wanted, receipt.line_count() - rows), 0)
+}
 
+fn draw_receipt(edit frame: Frame, receipt: Receipt, width: Width, selected: Place, page: Size) {
+  first = first_line_shown(receipt, selected.entry, page, frame.rows)
   var row = -first
   for entry, lines in receipt.printed {
     for each in lines {

@@ -288,3 +288,10 @@ test "every line of the selected row can be seen, and all at once if there's roo
   expect seen.size == line_count
   expect receipts_on(screen_after(edit state, "", (60, rows))) == receipts_on(first_page)
 }
+
+test "a tall row is shown from its top when it's selected" {
+  outline = nested([long_row(40), long_row(40)])
+  var state = App.new(Template { ..starter.first_template, outline, width: 18 })
+  expect not screen_after(edit state, "p", (80, 24)).text().contains(">line-1-of")
+  expect screen_after(edit state, each("j", "J"), (80, 24)).text().contains(">line-1-of")
+}
