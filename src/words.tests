@@ -35,3 +35,8 @@ test "no character is wider than it's counted, and every cased letter and digit 
 
   expect unseen == []
 }
+
+test "a price that's typed in a long word isn't split" {
+  expect parts("SURCHARGE......$12.50").any(part => part.contains("$12.50"))
+  expect parts("返品手数料は一回$12.50です").any(part => part.contains("$12.50"))
+}
