@@ -40,3 +40,21 @@ test "a price that's typed in a long word isn't split" {
   expect parts("SURCHARGE......$12.50").any(part => part.contains("$12.50"))
   expect parts("返品手数料は一回$12.50です").any(part => part.contains("$12.50"))
 }
+
+type Padding = Int where 0 <= it <= 100
+
+test "an amount is whole in one part, wherever it's typed in a word" (
+  amount: money.Amount,
+  lengths: (Padding, Padding),
+  width: Width,
+) {
+  price = Text.from_chars(money.written(amount))
+  before = each("x", ".", "-", "店")
+  after = each("x", ".", ",", "店")
+
+  // A shift of each size brings the paper's edge to each place in the amount.
+  for shift in 0..width {
+    word = before.repeat(lengths.0 + shift) + price + after.repeat(lengths.1)
+    expect split(word.char_list(), width).any(part => Text.from_chars(part).contains(price))
+  }
+}
