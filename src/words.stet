@@ -58,22 +58,79 @@ pub spec fn is_word(chars: [Char]) -> Bool {
   chars.size > 0 and every char in chars { not is_separator(char) }
 }
 
+// Whether these neighbors belong on one line, as those in a price or another number do.
+fn clings(before: Char, after: Char) -> Bool {
+  match (before, after) {
+    ('0'..='9' | '$' | '-' | '.' | ',', '0'..='9') => true
+    ('0'..='9', '.' | ',') | ('-', '$') | ('$', '-' | '.') => true
+    else => false
+  }
+}
+
+// Whether there's no good place to break these.
+spec fn is_unbreakable(chars: [Char]) -> Bool {
+  every at in 1..chars.size { clings(chars[at - 1], chars[at]) }
+}
+
+// The last place where there's a good break in these, or else 0.
+spec fn last_break(chars: [Char]) -> Int {
+  claim result == 0 or (0 < result < chars.size and not clings(chars[result - 1], chars[result]))
+  claim is_unbreakable(chars[result..])
+
+  if chars.size < 2 { return 0 }
+  end = chars.size - 1
+  if clings(chars[end - 1], chars[end]) { last_break(chars[..end]) } else { end }
+}
+
+// How much of a part stays on its line when there's no room for the next character. Whatever clings
+// to that character goes with it, unless that's the whole part.
+spec fn kept_of(part: [Char], next: Char) -> Int {
+  at = last_break(part + [next])
+  if at == 0 { part.size } else { at }
+}
+
+fn break_point(part: [Char], next: Char) -> Size {
+  claim result == kept_of(part, next)
+
+  // What's carried over fits on the next line.
+  claim columns_of(part[result..] + [next]) <= max(columns_of(part), char_columns(next))
+
+  for at in reverse 0..part.size {
+    if not clings(part[at], part.get(at + 1) else next) { return at + 1 }
+  }
+
+  part.size
+}
+
 // The parts that a word is printed in. It's broken only where it reaches the paper's edge.
 pub spec fn broken(word: [Char], width: Width) -> [List<Char>] {
   claim joined(result) == word
   claim if word.size > 0 and columns_of(word) <= width { result == [word] }
+  claim every part in result { part.size > 0 }
+
+  // What clings together is parted only if it's wider than the paper by itself.
+  claim every at in 1..result.size { is_fair_break(result[at - 1], result[at][0], width) }
 
   last = word.last() else return []
   continued(broken(word[..word.size - 1], width), last, width)
 }
 
+spec fn is_fair_break(part: [Char], next: Char, width: Width) -> Bool {
+  if part.last() is some(last) and clings(last, next) {
+    is_unbreakable(part + [next]) and columns_of(part + [next]) > width
+  } else {
+    true
+  }
+}
+
 // Adds a character to the last part if it has room, and otherwise starts a new part.
 spec fn continued(parts: [List<Char>], char: Char, width: Width) -> [List<Char>] {
-  if parts.last() is some(part) and columns_of(part + [char]) <= width {
-    parts[..parts.size - 1] + [part + [char]]
-  } else {
-    parts + [[char]]
-  }
+  part = parts.last() else return [[char]]
+  earlier = parts[..parts.size - 1]
+  if columns_of(part + [char]) <= width { return earlier + [part + [char]] }
+
+  kept = kept_of(part, char)
+  earlier + [part[..kept], part[kept..] + [char]]
 }
 
 pub spec fn printed_words(text: [Char], width: Width) -> [List<Char>] {
@@ -92,6 +149,7 @@ pub fn split(text: [Char], width: Width) -> List<List<Char>> {
   for at, char in text {
     invariant joined(words) + word == text[..at].filter(each => not is_separator(each))
     invariant columns(word) <= width
+    invariant every done in words { 0 < columns(done) <= width }
     invariant word.is_empty() == (at == 0 or is_separator(text[at - 1]))
     invariant printed_words(text[..at], width)
       == if word.is_empty() { words } else { words + [word] }
@@ -99,13 +157,20 @@ pub fn split(text: [Char], width: Width) -> List<List<Char>> {
     proof printed_words_step(text[..at], char, width)
     prove text[..at + 1] == text[..at] + [char]
 
-    if not word.is_empty() and (is_separator(char) or columns(word) + char_columns(char) > width) {
-      words.push(replace(edit word, []))
+    if is_separator(char) {
+      if not word.is_empty() { words.push(replace(edit word, [])) }
+      continue
     }
 
-    if not is_separator(char) { word.push(char) }
+    if columns(word) + char_columns(char) > width {
+      carried = word.split_off(break_point(word, char))
+      words.push(replace(edit word, carried))
+    }
+
+    word.push(char)
   }
 
   if not word.is_empty() { words.push(word) }
+  prove words.any(each => can_be_seen(each)) == can_be_seen(joined(words))
   words
 }
