@@ -58,3 +58,7 @@ test "an amount is whole in one part, wherever it's typed in a word" (
     expect split(word.char_list(), width).any(part => Text.from_chars(part).contains(price))
   }
 }
+
+test "a long word isn't broken between a letter and its accent" {
+  expect parts("abcdefghijklmnopqe\u{301}x") == ["abcdefghijklmnopq", "e\u{301}x"]
+}
