@@ -62,3 +62,16 @@ test "an amount is whole in one part, wherever it's typed in a word" (
 test "a long word isn't broken between a letter and its accent" {
   expect parts("abcdefghijklmnopqe\u{301}x") == ["abcdefghijklmnopq", "e\u{301}x"]
 }
+
+// Wide emoji that are made of several characters may still be parted.
+test "every mark that Unicode joins to a letter stays on that letter's line" {
+  edge = "a".repeat(17)
+  var parted = List<Char>()
+  for code in 0..0x11_0000 {
+    mark = Char.of(u32(code)) else continue
+    if columns([mark]) > 1 or unicode.grapheme_count("e{mark}") > 1 { continue }
+    if parts("{edge}e{mark}") != [edge, "e{mark}"] { parted.push(mark) }
+  }
+
+  expect parted.size == 0
+}
