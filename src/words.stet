@@ -58,12 +58,17 @@ pub spec fn is_word(chars: [Char]) -> Bool {
   chars.size > 0 and every char in chars { not is_separator(char) }
 }
 
-// Whether these neighbors belong on one line, as those in a price or another number do.
+// Whether it's an accent or another mark, which is drawn as part of the letter before it.
+fn is_mark(char: Char) -> Bool {
+  char > '~' and char_columns(char) == 1 and unicode.grapheme_count("e{char}") == 1
+}
+
+// Whether these neighbors belong on one line, as a letter and its accent do, or those in a price.
 fn clings(before: Char, after: Char) -> Bool {
   match (before, after) {
     ('0'..='9' | '$' | '-' | '.' | ',', '0'..='9') => true
     ('0'..='9', '.' | ',') | ('-', '$') | ('$', '-' | '.') => true
-    else => false
+    else => is_mark(after)
   }
 }
 
