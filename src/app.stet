@@ -61,6 +61,9 @@ pub type App {
   // The review is never out of date.
   claim @review.value == review.of(@template)
 
+  // No edit passes for a save.
+  claim every method except [mark_saved] { @saved == old @saved }
+
 pub fn App.new(take template: Template) -> App {
   opened = Frozen.of(template)
   App { review: Frozen.of(review.of(opened)), template: opened, saved: opened }

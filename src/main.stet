@@ -14,6 +14,7 @@ import ./view
 
 claim never uses files except [storage.open, TemplateFile.save, storage.save_aside]
 claim never uses TemplateFile.save except [carry_out]
+claim never uses App.mark_saved except [carry_out]
 
 // Designs a payment receipt. Its template is kept in FILE, or else in receipt.json.
 data Options { file: cli.File? }
