@@ -8,6 +8,12 @@
   at least the 18 characters that the widest such amount takes.
 - **Does "fit in every sample" mean on every paper too?** It's taken to mean the chosen width only.
 - **Does every sale print a merchant's copy?** The samples and the paper estimate assume so.
+- **Is a price with a space in it one amount?** A typed "$12.50" is kept whole, but "$ 12.50" or
+  "1 250,00" may wrap at its space, even a no-break one. A no-break space could hold it together.
+- **Does the printer give an accent a column of its own?** It's counted as one, so that a line fits
+  either way. On a printer that doesn't, Thai wraps early and its amounts stop short of the right edge.
+- **Where should changes go if the working folder can't be written to?** They're printed, which is no
+  help once the terminal has closed. A folder in the user's home would need wider limits.
 
 ## Rules that must always hold
 1. No line is wider than the paper.
@@ -20,10 +26,10 @@
 
 ## Other rules
 - Paper is 18 to 80 characters wide. An East Asian character counts as two.
-- Amounts are in dollars. Only a field is an amount: a price that's typed in a text is a word like any
-  other.
-- A word that's wider than the paper is broken. Runs of spaces and control characters print as one
-  space, and cells are at least two spaces apart.
+- Amounts are in dollars.
+- A word that's wider than the paper is broken, but not inside a price or a number that fits on a line,
+  or before an accent. An emoji of several characters may be parted.
+- Runs of spaces and control characters print as one space, and cells are at least two spaces apart.
 - A cell that doesn't fit in the rest of a line starts a new one, and so does a value that doesn't
   fit beside its label.
 - A field with no value in a sale prints nothing, not even its label. If it's required, it's flagged.
@@ -34,9 +40,11 @@
   some sample. Rows with different alignments are spread once they're combined.
 - The estimate takes 3.75 mm for a line, and 15 mm more for each receipt's cut. A sale's share of the
   mix is a count, and the counts needn't add up to 1,000. A sale with a share of 0 is still checked.
-- A receipt that's too wide for the window isn't shown, since clipping it could cut an amount.
+- A receipt that's too wide for the window isn't shown, since clipping it could cut an amount. For the
+  same reason, a dialog is as wide as the window.
 - A template that lacks a required field can be saved, with a warning.
 - A file that isn't a valid template isn't opened, and the exit code is 1. Saving over a file that has
   changed, appeared or gone on disk asks first, each time.
 - Quitting asks about unsaved changes. After Ctrl-C or a signal, they go in a new file in
-  unsaved-receipts/, in the working folder, or are printed if that fails.
+  unsaved-receipts/, in the working folder, or are printed if that fails. Keys that are still waiting
+  when a signal comes are dropped.

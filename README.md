@@ -35,11 +35,13 @@ undoes the key that caused it.
 
 **Receipts**
 - No line's text is wider than the paper.
-- Every amount in a printed row is in the text of one line, with its sign, commas and every digit,
+- Every amount field in a printed row is in the text of one line, with its sign, commas and every digit,
   and it touches no other word.
 - A printed row's text has the words of its labels, texts and values, in order, and no others. A word
-  is broken only if it's wider than the paper, and an amount never is. A field with no value that can
-  be seen prints nothing.
+  is broken only if it's wider than the paper, and an amount field never is. A field with no value
+  that can be seen prints nothing.
+- In a word that's broken, characters that cling together, as those of a typed price do, are parted only
+  if together they're wider than the paper.
 - Nothing is printed from inside a block whose condition fails.
 
 **Checks**
@@ -61,8 +63,8 @@ undoes the key that caused it.
 **Saving**
 - The JSON that's written for a template reads back as that template, and a save writes just that.
 - Unless it's told to overwrite, a save asks that the file be replaced only if it still holds what was
-  last read or written here. The template counts as saved, and "save and quit" quits, only once the
-  write has succeeded.
+  last read or written here. The template is marked as saved only once the write has succeeded, and
+  carrying out a save doesn't quit before then.
 - Nothing else writes a file, except that rescued changes go in a new one.
 
 ## Where the proofs stop
@@ -71,6 +73,7 @@ The claims share these definitions with the code, so they're only tested:
 - Which characters are spaces, how wide each is, and which can be seen. It's proved that printable
   ASCII can be, and that spaces, control characters and Unicode's ignorable characters, such as a
   zero-width space, can't. Whether a printer has a glyph for a character isn't known.
+- Which characters cling together: those of a price or a number, and a letter and its accents.
 
 The proofs end at a line's characters, and at the calls that write a file. Another program's write in
 the instant between a save's last look at the file and its replacing it can still be lost. Two runs of
@@ -78,7 +81,8 @@ this program take turns.
 
 ## What's only tested
 - That the receipts on the screen are the printed lines, for generated templates, windows and
-  selections, and when they're scrolled. An open dialog covers part of them.
+  selections, and when they're scrolled. That every line of a selected row can be brought into
+  view, and that a dialog covers a line wholly or not at all.
 - Where a row's lines break between words, how they're aligned, and what a divider looks like.
 - The paper estimate, the saving shown with an offer, and the reason given for a flag.
 - Where a move lands. For rows and blocks, that's compared with a tree, in every nesting of up to six
@@ -87,6 +91,8 @@ this program take turns.
   the screen.
 - That a save is told to overwrite only after `y`, and what's on disk when the disk fails or two
   designers save at once.
+- That quitting asks about unsaved changes, and that they're rescued after Ctrl-C or a signal. One key
+  that takes over five seconds, as with tens of thousands of sample sales, can outlast that rescue.
 
 That blocks are properly nested and that no row is empty are checked at run time, on every edit and
 when a file is opened.
