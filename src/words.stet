@@ -107,7 +107,7 @@ fn break_point(part: [Char], next: Char) -> Size {
   part.size
 }
 
-// The parts that a word is printed in. It's broken only where it reaches the paper's edge.
+// The parts that a word is printed in. Each ends at the last good break before the paper's edge.
 pub spec fn broken(word: [Char], width: Width) -> [List<Char>] {
   claim joined(result) == word
   claim if word.size > 0 and columns_of(word) <= width { result == [word] }

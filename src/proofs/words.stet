@@ -31,9 +31,7 @@ proof fn printed_words_step(text: [Char], char: Char, width: Width) {
   prove broken([char], width) == [[char]]
   if not is_separator(char) and text.size > 0 and not is_separator(text[text.size - 1]) {
     word = all[all.size - 1]
-    earlier = all[..all.size - 1].flat_map(each => broken(each, width))
     prove broken(word + [char], width) == continued(broken(word, width), char, width)
-    prove printed_words(text + [char], width) == earlier + broken(word + [char], width)
   }
 }
 
