@@ -1,19 +1,7 @@
 # Notes
 
 ## Open questions about the spec
-- **Which fields are required?** The spec doesn't say. The list in src/field.stet is a guess at what
-  card receipts usually need, and isn't taken from any network's rules.
-- **What if an amount is wider than the paper?** Then it has to be cut or the line is too long, and
-  the spec forbids both. So an amount has at most twelve digits, as on card networks, and paper has
-  at least the 18 characters that the widest such amount takes.
-- **Does "fit in every sample" mean on every paper too?** It's taken to mean the chosen width only.
-- **Does every sale print a merchant's copy?** The samples and the paper estimate assume so.
-- **Is a price with a space in it one amount?** A typed "$12.50" is kept whole, but "$ 12.50" or
-  "1 250,00" may wrap at its space, even a no-break one. A no-break space could hold it together.
-- **Does the printer give an accent a column of its own?** It's counted as one, so that a line fits
-  either way. On a printer that doesn't, Thai wraps early and its amounts stop short of the right edge.
-- **Where should changes go if the working folder can't be written to?** They're printed, which is no
-  help once the terminal has closed. A folder in the user's home would need wider limits.
+None.
 
 ## Rules that must always hold
 1. No line is wider than the paper.
@@ -23,10 +11,17 @@
 5. Two rows are offered for combining only if they fit on one line in every sample.
 6. Moving something never loses or repeats a field.
 7. What I save is what I get back, and a file is never overwritten behind my back.
+8. When the checks say that no required field is missing, the outline loses none for any kind of sale,
+   on either copy. Every risk shown is real.
+9. An amount that I type is kept exactly or refused, never rounded.
+10. Changing, copying or deleting a sale alters no other sale, and never the outline.
 
 ## Other rules
-- Paper is 18 to 80 characters wide. An East Asian character counts as two.
-- Amounts are in dollars.
+- The required fields are those listed in src/field.stet, which aren't from any network's rules.
+- Every sale prints a customer's copy and a merchant's copy.
+- Amounts are in dollars, and have at most twelve digits, as on card networks.
+- Paper is 18 to 80 characters wide, so the widest amount always fits. An East Asian character counts
+  as two.
 - A word that's wider than the paper is broken, but not inside a price or a number that fits on a line,
   or before an accent. An emoji of several characters may be parted.
 - Runs of spaces and control characters print as one space, and cells are at least two spaces apart.
@@ -37,14 +32,45 @@
   characters, fillers, or accents with no letter. A fixed text like that can't be typed in.
 - A flag's reason is the one for the first sample that lacks the field.
 - Only neighboring rows in the same block are offered for combining, and only if that saves a line in
-  some sample. Rows with different alignments are spread once they're combined.
+  some sample. They have to fit at the chosen width only. Rows with different alignments are spread
+  once they're combined.
 - The estimate takes 3.75 mm for a line, and 15 mm more for each receipt's cut. A sale's share of the
   mix is a count, and the counts needn't add up to 1,000. A sale with a share of 0 is still checked.
 - A receipt that's too wide for the window isn't shown, since clipping it could cut an amount. For the
   same reason, a dialog is as wide as the window.
-- A template that lacks a required field can be saved, with a warning.
+- A template with a required field that's missing or at risk can be saved, with a warning of each.
 - A file that isn't a valid template isn't opened, and the exit code is 1. Saving over a file that has
   changed, appeared or gone on disk asks first, each time.
 - Quitting asks about unsaved changes. After Ctrl-C or a signal, they go in a new file in
   unsaved-receipts/, in the working folder, or are printed if that fails. Keys that are still waiting
   when a signal comes are dropped.
+
+### Editing sales
+- The list of sales starts at the one that's previewed. It and an open sale work in an 80 by 24 window.
+- A copy follows its original, with " 2" added to its name and a share of 0. The only sale can't be
+  deleted.
+- All that's saved for a sale can be seen and changed. Any text but the name may be emptied, and a name
+  of which nothing can be seen counts as empty. An installment count is at least 2.
+- Changing the payment to installments starts with 2 of $0.00, and to refund with original receipt
+  000000. Choosing the payment that a sale has changes nothing. No amount is worked out from another.
+- An amount is typed as an optional minus, an optional `$`, digits with all their thousands commas or
+  none, and optionally a point with one or two decimals. It may have leading zeros, but no spaces.
+  Emptying a tip or subtotal removes it. A tip of 0 still counts as tipped.
+- Anything else, or an amount of over twelve digits, is refused with a reason, and changes nothing.
+- Each accepted change is one step for undo. The preview goes to that sale, to the new one after a
+  copy, and after a deletion to the next, or else the last. It stays on the customer's or the
+  merchant's copy. If undo or redo leaves no sale at the previewed position, it goes to the last.
+
+### Kinds of sale
+- There are twelve kinds, with names like "Refund, no tip, unsigned" and "Credit, tipped, signed". Their
+  order is credit, installments, refund; within that, no tip first; within that, unsigned first.
+- A field is at risk if it isn't flagged for any sample, but some kind requires it on a copy where no
+  printed row would hold it.
+- The checks show each such field once, after the flags, for its first kind and copy (the customer's
+  first), with a reason as a flag has. Risks that would crowd out the outline are only counted there,
+  and `!` lists them all, after the flags.
+- Choosing a risk adds a sale of that kind at the end, as one step for undo, and goes to the flag that
+  results. That sale has the kind's name and a share of 0. It's copied from the first sale with that
+  payment, or else from the very first with its payment changed as above. It's signed or unsigned as the
+  kind says, and loses its tip, or gains one of $0.00, only if the kind needs that.
+- Offers and paper go by the samples alone.

@@ -29,6 +29,14 @@ eight samples. Press `u` to undo that, and then `c` and Enter to combine two row
 The template is JSON, and holds the sample sales too. To preview your own merchants and amounts, save
 it and edit its `sales`.
 
+## Limits
+- A price that's typed in a text with any space in it, even a no-break one, is two words. So "$ 12.50"
+  or "1 250,00" may wrap at its space.
+- An accent that's a character of its own takes a column. On a printer that gives it none, Thai wraps
+  early and its amounts stop short of the right edge.
+- Changes that are rescued after Ctrl-C or a signal go in the working folder, and not in your home
+  folder. If it can't be written to they're printed, so they're lost if the terminal has closed too.
+
 ## What's proved
 These hold for any outline, sales and width. They don't rule out a panic. One while you're editing
 undoes the key that caused it.
