@@ -1,9 +1,11 @@
-// Amounts of money, and how a receipt writes them.
+// Amounts of money, how a receipt writes them, and how a designer types them.
 
 pub type Dollars = Decimal(2)
 
 // Card networks carry amounts of up to twelve digits. A refund is negative.
 pub type Amount = Dollars where -9_999_999_999.99 <= it <= 9_999_999_999.99
+
+const most_cents = 999_999_999_999
 
 // The length of "-$9,999,999,999.99".
 pub const widest_amount = 18
@@ -47,4 +49,73 @@ pub fn written(amount: Amount) -> List<Char> {
   backward.push('$')
   if amount < 0 { backward.push('-') }
   backward.reversed()
+}
+
+pub table Unreadable | message: Str {
+  malformed          | "Type an amount like 1299 or -$1,299.50, with two decimals at most."
+  too_large          | "An amount is from -$9,999,999,999.99 to $9,999,999,999.99."
+}
+
+// Whether the amount has the sign and every digit that were typed, with the point in the same
+// place.
+pub spec fn is_exactly(amount: Amount, typed: [u8]) -> Bool { amount.units == cents_in(typed) }
+
+spec fn cents_in(typed: [u8]) -> Int {
+  point = typed.find('.') else typed.size
+  unit = if typed.size <= point + 1 { 100 } else if typed.size == point + 2 { 10 } else { 1 }
+  (if typed.first() == '-' { -1 } else { 1 }) * digits_in(typed) * unit
+}
+
+// The number that the digits make, whatever is between them.
+spec fn digits_in(typed: [u8]) -> Int {
+  claim result >= 0
+
+  last = typed.last() else return 0
+  earlier = digits_in(typed[..typed.size - 1])
+  if last.is_digit() { 10 * earlier + (last - '0') } else { earlier }
+}
+
+// Reads an amount as a designer types it, such as "1299" or "-$1,299.5".
+pub fn read_typed(typed: [u8]) -> Amount {
+  claim if succeeds { is_exactly(result, typed) }
+
+  // No digit is finer than a cent, so there's none to round.
+  claim if succeeds and typed.find('.') is some(point) { typed.size <= point + 3 }
+
+  point = typed.find('.') else typed.size
+  (whole, fraction) = (typed[..point], typed[point..])
+  unsigned = whole.strip_prefix("-") else whole
+  if not is_whole_number(unsigned.strip_prefix("$") else unsigned) or not is_fraction(fraction) {
+    fail Unreadable.malformed
+  }
+
+  var number = 0
+  for at, byte in typed {
+    invariant number == digits_in(typed[..at]) and number <= most_cents
+
+    if byte.is_digit() { number = 10 * number + (byte - '0') }
+    if number > most_cents { fail Unreadable.too_large }
+  }
+
+  cents = number * match fraction.size {
+    0 => 100
+    2 => 10
+    else => 1
+  }
+
+  Amount.of(Dollars.units(if typed[0] == '-' { -cents } else { cents }))
+    else fail Unreadable.too_large
+}
+
+// Whether these are digits, with all their thousands commas or none.
+fn is_whole_number(typed: [u8]) -> Bool {
+  has_commas = typed.has(',')
+  typed.first() is some(first) and first.is_digit() and every at, byte in typed {
+    if has_commas and (typed.size - at) % 4 == 0 { byte == ',' } else { byte.is_digit() }
+  }
+}
+
+// Whether this is nothing, or a point with one or two decimals.
+fn is_fraction(typed: [u8]) -> Bool {
+  typed.is_empty() or (2 <= typed.size <= 3 and typed[1..].all(byte => byte.is_digit()))
 }
