@@ -5,8 +5,8 @@ import ./moves { Changed, Direction }
 import ./outline { Cell, Entry, Part, Place }
 import ./required { Cause, Flag }
 import ./review { Review }
-import ./sale { Condition, Sample }
-import ./template { Template }
+import ./sale { Condition, Sale, Sample }
+import ./template { Sales, Template }
 import ./words { Width }
 
 // What differs among the receipts that are previewed side by side.
@@ -28,6 +28,7 @@ pub type Dialog =
   | offers
   | mix
   | share(Size)
+  | sales
   | help
   | confirm_quit
   | confirm_overwrite(Save)
@@ -61,6 +62,9 @@ pub type App {
   // The review is never out of date.
   claim @review.value == review.of(@template)
 
+  // The previewed sample is always there, whatever is deleted or undone.
+  claim @sample_index < 2 * @template.sales.size
+
   // No edit passes for a save.
   claim every method except [mark_saved] { @saved == old @saved }
 
@@ -72,6 +76,12 @@ pub fn App.new(take template: Template) -> App {
 pub fn App.entries(self) -> [Entry] { @template.outline.entries }
 
 pub fn App.sample(self) -> Sample { @template.samples()[@sample_index] }
+
+// The position of the sale that's previewed.
+pub fn App.sale_index(self) -> Size { @sample_index / 2 }
+
+// Returns the position of that sale's sample, on the same copy as the one that's previewed.
+fn App.sample_of(self, sale_index: Size) -> Size { 2 * sale_index + @sample_index % 2 }
 
 fn App.selected_part(self) -> Part? { @entries().get(@selected.entry)?.part }
 
@@ -255,6 +265,50 @@ pub fn App.set_share(edit self, sale_index: Size, share: u32) {
   @commit(changed, @selected)
 }
 
+pub fn App.copy_sale(edit self, at: Size) {
+  spec before = old @template.value
+  claim @has_only_changed_sales(before)
+  claim @template.sales
+    == before.sales[..at + 1] + [before.sales[at].duplicate()] + before.sales[at + 1..]
+
+  var sales = copy @template.sales[..]
+  sales.insert(at + 1, sales[at].duplicate())
+  @commit_sales(sales, previewed: at + 1)
+}
+
+pub fn App.delete_sale(edit self, at: Size) {
+  spec before = old @template.value
+  claim @has_only_changed_sales(before)
+  claim @template.sales
+    == if before.sales.size == 1 {
+      before.sales
+    } else {
+      before.sales[..at] + before.sales[at + 1..]
+    }
+
+  if @template.sales.size == 1 {
+    @notice = "The only sale can't be deleted."
+    return
+  }
+
+  var sales = copy @template.sales[..]
+  deleted = sales.remove(at)
+  @commit_sales(sales, previewed: min(at, sales.size - 1))
+  @notice = "Deleted \"{deleted.name}\"."
+}
+
+spec fn App.has_only_changed_sales(self, before: Template) -> Bool {
+  @template.outline == before.outline and @template.width == before.width
+}
+
+fn App.commit_sales(edit self, take sales: Sales, previewed: Size) {
+  require previewed < sales.size
+
+  @commit(Template { ..@template.value, sales }, @selected)
+  @sample_index = @sample_of(previewed)
+  @notice.clear()
+}
+
 pub fn App.has_unsaved_changes(self) -> Bool { @template != @saved }
 
 pub fn App.mark_saved(edit self) {
@@ -297,6 +351,8 @@ pub fn App.redo(edit self) {
 
 // Returns the version that it replaces.
 fn App.switch_to(edit self, take version: Version) -> Version {
+  // The previewed sale may be past the end of that version's sales.
+  @sample_index = @sample_of(min(@sale_index(), version.template.sales.size - 1))
   @review = Frozen.of(review.of(version.template))
   @page = 0
   Version {

@@ -43,6 +43,7 @@ fn contents(edit state: App, dialog: Dialog) {
     :offers => offers(edit state)
     :mix => mix(edit state)
     :share(sale_index) => share(edit state, sale_index)
+    :sales => sale_list(edit state)
     :help => help()
     :confirm_quit => confirm_quit(edit state)
     :confirm_overwrite(save) => confirm_overwrite(edit state, save)
@@ -65,6 +66,7 @@ fn title(state: App, dialog: Dialog) -> Text {
     :offers => "Rows that fit on one line of {state.template.width} in every sample"
     :mix => "The mix of sales"
     :share(sale_index) => "How many sales like {state.template.sales[sale_index].name}?"
+    :sales => "Sample sales"
     :help => "Keys"
     :confirm_quit => "Save your changes before quitting?"
     :confirm_overwrite(_) => "The file has changed since you opened or saved it"
@@ -73,19 +75,28 @@ fn title(state: App, dialog: Dialog) -> Text {
 
 // A list of choices, each with a remark. At Enter, it closes the dialog and returns the choice.
 fn pick(edit state: App, count: Size, item: fn(Size) -> (Text, Text)) -> Size? {
-  state.choice = ui.list(
-    "choices",
-    count,
-    state.choice,
-    height: :at_most(14),
-    at => ui.with_size(height: :fit, (columns, _) => ui.row(gap: 2, () => {
-      (name, remark) = item(at)
-      ui.label(name, width: :fill)
-      ui.label(remark, style: muted, width: :at_most(columns / 2))
-    })),
-  )
+  pick_drawn(edit state, count, at => {
+    (name, remark) = item(at)
+    show_with_remark(name, remark)
+  })
+}
 
-  ui.label("Enter choose  Esc close", style: muted)
+fn show_with_remark(name: Str, remark: Str) {
+  ui.with_size(height: :fit, (columns, _) => ui.row(gap: 2, () => {
+    ui.label(name, width: :fill)
+    ui.label(remark, style: muted, width: :at_most(columns / 2))
+  }))
+}
+
+// The same, for choices that the caller draws.
+fn pick_drawn(
+  edit state: App,
+  count: Size,
+  hint: Str = "Enter choose",
+  show_item: fn(Size),
+) -> Size? {
+  state.choice = ui.list("choices", count, state.choice, height: :at_most(14), at => show_item(at))
+  ui.label("{hint}  Esc close", style: muted)
   if ui.is_pressed(:char('j')) and state.choice + 1 < count { state.choice += 1 }
   if ui.is_pressed(:char('k')) and state.choice > 0 { state.choice -= 1 }
   if not ui.is_pressed(:enter) { return none }
@@ -191,6 +202,23 @@ fn share(edit state: App, sale_index: Size) {
 }
 
 fn parse_share(typed: Str) -> u32? { u32.of(try typed.trim().to_int()) }
+
+fn sale_list(edit state: App) {
+  template = state.template
+  _ = pick_drawn(edit state, template.sales.size, hint: "c copy  x delete", at => {
+    show_with_remark(template.sales[at].name, "")
+  })
+
+  if ui.is_pressed(:char('c')) {
+    state.copy_sale(state.choice)
+    state.choice = state.sale_index()
+  }
+
+  if ui.is_pressed(:char('x')) or ui.is_pressed(:delete) {
+    state.delete_sale(state.choice)
+    state.choice = state.sale_index()
+  }
+}
 
 fn help() {
   ui.row(

@@ -25,6 +25,7 @@ pub table Command | key: Char | help: Str {
   list_flags      | '!'       | "go to a missing field"
   list_offers     | 'c'       | "combine short rows"
   mix             | 'm'       | "change the mix of sales"
+  list_sales      | 'S'       | "edit the sample sales"
   next_sample     | 'n'       | "next sample"
   previous_sample | 'N'       | "previous sample"
   next_width      | 'w'       | "next standard width"
@@ -77,6 +78,7 @@ fn perform(edit state: App, command: Command) {
     :list_flags => state.list_flags()
     :list_offers => state.list_offers()
     :mix => state.open(:mix)
+    :list_sales => state.open(:sales, state.sale_index())
     :next_sample => state.step_sample(1)
     :previous_sample => state.step_sample(-1)
     :next_width => state.set_width(paper.next_width(state.template.width))

@@ -28,6 +28,9 @@ pub data Sale {
   is_signed: Bool = false,
 }
 
+// A copy has no share of the mix, so that it leaves the paper estimate as it was.
+pub fn Sale.duplicate(self) -> Sale { Sale { ..self, name: "{@name} 2", share: 0 } }
+
 pub table Recipient | title: Str {
   customer          | "Customer copy"
   merchant          | "Merchant copy"

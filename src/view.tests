@@ -1,4 +1,4 @@
-// A Session runs the view with no terminal.
+import ./driver { screen_after, start, state_after }
 import ./moves { Direction }
 import ./outline { Place }
 import ./sale { Sale }
@@ -8,30 +8,6 @@ import ./template { Template }
 const down = "\x1b[B"
 const right = "\x1b[C"
 const left = "\x1b[D"
-
-type Driver { state: App, session: ui.Session }
-
-fn start(size: (Int, Int) = (80, 24)) -> Driver {
-  Driver { state: App.new(starter.first_template), session: ui.Session.new(size) }
-}
-
-// Types the keys, and returns the text on the screen.
-fn Driver.press(edit self, keys: Str) -> Text {
-  @session.send_keys(keys)
-  edit state = @state
-  @session.render((edit provider) => with ui.View = edit provider { show(edit state) }).text()
-}
-
-fn screen_after(keys: Str, size: (Int, Int) = (80, 24)) -> Text {
-  var driver = start(size)
-  driver.press(keys)
-}
-
-fn state_after(keys: Str) -> App {
-  var driver = start()
-  _ = driver.press(keys)
-  driver.state
-}
 
 test "the outline is beside a receipt" {
   screen = screen_after("")
@@ -266,14 +242,6 @@ test "undo and redo agree with a plain list of templates" (steps: List<Step>) {
   }
 }
 
-// Types the keys, and returns the text of what's highlighted.
-fn Driver.highlight_after(edit self, keys: Str) -> Text {
-  @session.send_keys(keys)
-  edit state = @state
-  frame = @session.render((edit provider) => with ui.View = edit provider { show(edit state) })
-  ui.highlighted_text(frame)
-}
-
 test "in a short window, the field that Enter would add can be seen" {
   var driver = start((80, 12))
   expect driver.highlight_after("f" + "j".repeat(15)).contains("[Installment count]")
@@ -283,7 +251,7 @@ test "in every list and window, each choice can be seen in its turn" {
   var small = start((each(40, 80), each(6..=20))), large = start((50, 24))
 
   // The deletions leave fields to flag.
-  var keys = "xxxx" + each("f", "r", "b", "!", "c", "m")
+  var keys = "xxxx" + each("f", "r", "b", "!", "c", "m", "S")
   for step in 0..22 {
     chosen = large.highlight_after(keys).first_bytes(12)
     expect not chosen.is_blank() and small.highlight_after(keys).starts_with(chosen)
