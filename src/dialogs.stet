@@ -2,6 +2,7 @@
 import extra/term_ui as ui
 import extra/tui { Style }
 import ./app { App, Dialog, Save, Target }
+import ./detail { Refusal, parse_share }
 import ./field { Field }
 import ./keys { Command }
 import ./outline { Cell }
@@ -192,7 +193,7 @@ fn mix(edit state: App) {
 
 fn share(edit state: App, sale_index: Size) {
   is_entered = prompt(edit state, typed => {
-    if parse_share(typed) is none { "Type a number from 0 to 4294967295." } else { none }
+    if parse_share(typed) is none { Refusal.bad_share.message } else { none }
   })
 
   if is_entered and parse_share(state.typed) is some(count) {
@@ -200,8 +201,6 @@ fn share(edit state: App, sale_index: Size) {
     state.open(:mix, sale_index)
   }
 }
-
-fn parse_share(typed: Str) -> u32? { u32.of(try typed.trim().to_int()) }
 
 fn sale_list(edit state: App) {
   template = state.template
