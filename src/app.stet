@@ -1,5 +1,6 @@
 // The state of the interface, and what the designer can do to it. There are no ports here.
 import ./combine
+import ./detail { Detail }
 import ./edits
 import ./moves { Changed, Direction }
 import ./outline { Cell, Entry, Part, Place }
@@ -29,6 +30,9 @@ pub type Dialog =
   | mix
   | share(Size)
   | sales
+  | sale(Size)
+  | detail(Size, Detail)
+  | payment(Size)
   | help
   | confirm_quit
   | confirm_overwrite(Save)
@@ -263,6 +267,16 @@ pub fn App.set_share(edit self, sale_index: Size, share: u32) {
   var changed = copy @template.value
   changed.sales[sale_index].share = share
   @commit(changed, @selected)
+}
+
+pub fn App.change_sale(edit self, at: Size, take changed: Sale) {
+  spec before = old @template.value
+  claim @has_only_changed_sales(before)
+  claim @template.sales == before.sales[..at] + [old changed] + before.sales[at + 1..]
+
+  var sales = copy @template.sales[..]
+  sales[at] = changed
+  @commit_sales(sales, previewed: at)
 }
 
 pub fn App.copy_sale(edit self, at: Size) {

@@ -2,26 +2,42 @@
 import extra/term_ui as ui
 import extra/tui { Style }
 import ./app { App, Dialog, Save, Target }
-import ./detail { Refusal, parse_share }
+import ./detail { Detail, Refusal, parse_share }
 import ./field { Field }
 import ./keys { Command }
+import ./money
 import ./outline { Cell }
 import ./paper
 import ./review_panes
-import ./sale { Condition }
+import ./sale { Condition, Method, Sale }
 import ./words
 
 const muted = Style { dim: true }
 const contents_columns = 76
+const title_columns = 20
+
+// The most rows that a list takes. An open sale has room for all of its lines.
+const list_rows = 14
+const sale_rows = 20
 
 pub fn show(edit state: App) {
   dialog = state.dialog else return
 
   // It's as wide as the window, since beside a narrower one, part of an amount could show.
   ui.dialog("{dialog}", title(state, dialog), width: :fill, () => {
-    if ui.is_pressed(:escape) { state.close() }
     ui.column(width: :fixed(contents_columns), () => contents(edit state, dialog))
+    if ui.is_pressed(:escape) { leave(edit state, dialog) }
   })
+}
+
+// A sale's dialogs each go back to the one that they were opened from.
+fn leave(edit state: App, dialog: Dialog) {
+  match dialog {
+    :sale(sale_index) => state.open(:sales, sale_index)
+    :detail(sale_index, detail) => return_to_sale(edit state, sale_index, :typed(detail))
+    :payment(sale_index) => return_to_sale(edit state, sale_index, :payment)
+    else => state.close()
+  }
 }
 
 fn contents(edit state: App, dialog: Dialog) {
@@ -45,6 +61,9 @@ fn contents(edit state: App, dialog: Dialog) {
     :mix => mix(edit state)
     :share(sale_index) => share(edit state, sale_index)
     :sales => sale_list(edit state)
+    :sale(sale_index) => open_sale(edit state, sale_index)
+    :detail(sale_index, detail) => type_detail(edit state, sale_index, detail)
+    :payment(sale_index) => pick_payment(edit state, sale_index)
     :help => help()
     :confirm_quit => confirm_quit(edit state)
     :confirm_overwrite(save) => confirm_overwrite(edit state, save)
@@ -68,6 +87,9 @@ fn title(state: App, dialog: Dialog) -> Text {
     :mix => "The mix of sales"
     :share(sale_index) => "How many sales like {state.template.sales[sale_index].name}?"
     :sales => "Sample sales"
+    :sale(sale_index) => "Sale: {state.template.sales[sale_index].name}"
+    :detail(sale_index, detail) => "{detail.title} of {state.template.sales[sale_index].name}"
+    :payment(sale_index) => "Payment of {state.template.sales[sale_index].name}"
     :help => "Keys"
     :confirm_quit => "Save your changes before quitting?"
     :confirm_overwrite(_) => "The file has changed since you opened or saved it"
@@ -94,9 +116,11 @@ fn pick_drawn(
   edit state: App,
   count: Size,
   hint: Str = "Enter choose",
+  rows: Size = list_rows,
   show_item: fn(Size),
 ) -> Size? {
-  state.choice = ui.list("choices", count, state.choice, height: :at_most(14), at => show_item(at))
+  state.choice =
+    ui.list("choices", count, state.choice, height: :at_most(rows), at => show_item(at))
   ui.label("{hint}  Esc close", style: muted)
   if ui.is_pressed(:char('j')) and state.choice + 1 < count { state.choice += 1 }
   if ui.is_pressed(:char('k')) and state.choice > 0 { state.choice -= 1 }
@@ -106,7 +130,7 @@ fn pick_drawn(
 }
 
 // An input. At Enter, it closes the dialog and returns true, unless there's an objection to show.
-fn prompt(edit state: App, objection: fn(Str) -> Str?) -> Bool {
+fn prompt(edit state: App, objection: fn(Str) -> Text?) -> Bool {
   is_entered = ui.text_input("typed", edit state.typed)
   problem = objection(state.typed)
   ui.label("{problem else "Enter accept"}  Esc close", style: muted)
@@ -204,10 +228,11 @@ fn share(edit state: App, sale_index: Size) {
 
 fn sale_list(edit state: App) {
   template = state.template
-  _ = pick_drawn(edit state, template.sales.size, hint: "c copy  x delete", at => {
+  choice = pick_drawn(edit state, template.sales.size, hint: "Enter open  c copy  x delete", at => {
     show_with_remark(template.sales[at].name, "")
   })
 
+  if choice is some(at) { state.open(:sale(at)) }
   if ui.is_pressed(:char('c')) {
     state.copy_sale(state.choice)
     state.choice = state.sale_index()
@@ -217,6 +242,82 @@ fn sale_list(edit state: App) {
     state.delete_sale(state.choice)
     state.choice = state.sale_index()
   }
+}
+
+// A line of an open sale.
+type SaleLine = typed(Detail) | payment | signed
+
+// The payment comes after the name and the share, and before its own details.
+fn lines_of(sale: Sale) -> List<SaleLine> {
+  typed = Detail.all
+    .filter(detail => detail.text_in(sale) is not none)
+    .map(detail => SaleLine.typed(detail))
+  typed[..2] + [SaleLine.payment] + typed[2..] + [SaleLine.signed]
+}
+
+fn open_sale(edit state: App, sale_index: Size) {
+  sale = state.template.sales[sale_index]
+  lines = lines_of(sale)
+  choice = pick_drawn(
+    edit state,
+    lines.size,
+    hint: "Enter change",
+    rows: sale_rows,
+    at => match lines[at] {
+      :typed(detail) => show_value(detail.title, shown(detail, sale))
+      :payment => show_value("Payment", sale.payment.method().title)
+      :signed => show_value("Signed", if sale.is_signed { "Yes" } else { "No" })
+    },
+  )
+
+  match lines[choice else return] {
+    :typed(detail) => state.open(:detail(sale_index, detail), typed: shown(detail, sale))
+    :payment => state.open(:payment(sale_index), Int(sale.payment.method()))
+    :signed => {
+      state.change_sale(sale_index, Sale { ..sale, is_signed: not sale.is_signed })
+      return_to_sale(edit state, sale_index, :signed)
+    }
+  }
+}
+
+fn shown(detail: Detail, sale: Sale) -> Text {
+  detail.text_in(sale) else panic("a sale has lines only for its own details")
+}
+
+// A value wraps. In a narrow window it goes below its title, so that an amount stays whole.
+fn show_value(title: Str, value: Str) {
+  ui.with_size(height: :fit, (columns, _) => {
+    if columns < money.widest_amount { return ui.label("Widen the window") }
+    if columns < title_columns + money.widest_amount {
+      ui.label(title, style: muted)
+      return ui.text(value)
+    }
+
+    ui.row(() => {
+      ui.label(title, style: muted, width: :fixed(title_columns))
+      ui.text(value, width: :fill)
+    })
+  })
+}
+
+fn return_to_sale(edit state: App, sale_index: Size, line: SaleLine) {
+  at = lines_of(state.template.sales[sale_index]).find(line) else panic("the sale has that line")
+  state.open(:sale(sale_index), at)
+}
+
+fn type_detail(edit state: App, sale_index: Size, detail: Detail) {
+  sale = state.template.sales[sale_index]
+  if not prompt(edit state, typed => detail.objection_to(sale, typed)) { return }
+
+  changed = detail.typed_into(sale, state.typed) catch _ { panic("there was no objection") }
+  state.change_sale(sale_index, changed)
+  return_to_sale(edit state, sale_index, :typed(detail))
+}
+
+fn pick_payment(edit state: App, sale_index: Size) {
+  choice = pick(edit state, Method.all.size, at => ("{Method.all[at].title}", "")) else return
+  state.change_sale(sale_index, state.template.sales[sale_index].paid_by(Method.all[choice]))
+  return_to_sale(edit state, sale_index, :payment)
 }
 
 fn help() {

@@ -1,7 +1,8 @@
 // These tests edit the sample sales by their keys, in a window of 80 by 24.
-import ./driver { screen_after, start, state_after }
-import ./sale { Sale }
+import ./driver { Driver, screen_after, start, state_after }
+import ./sale { Plan, Refund }
 import ./starter
+import ./template { Template }
 
 fn sale_names(state: App) -> List<Text> { state.template.sales.map(sale => sale.name) }
 
@@ -46,4 +47,185 @@ test "undo and redo leave a sale previewed when they take the last one away" {
 
   _ = driver.press("Sx\x1b")
   expect driver.press("unnU").contains("Sample 8 of 8")
+}
+
+// Selects the line with that title in the open sale, and presses Enter.
+fn Driver.choose_line(edit self, title: Str) {
+  var line = @highlight_after("k".repeat(20))
+  for _ in 0..20 {
+    if line.cut_text("  ").0 != title { line = @highlight_after("j") }
+  }
+
+  expect line.cut_text("  ").0 == title
+  _ = @press("\r")
+}
+
+// Replaces a detail of the open sale, and returns the screen after Enter.
+fn Driver.retype(edit self, title: Str, text: Str) -> Text {
+  @choose_line(title)
+  @press("\x15{text}\r")
+}
+
+// Closes the dialogs, and returns the screen that was behind them.
+fn Driver.leave_sales(edit self) -> Text {
+  while @state.dialog is not none { _ = @press("\x1b") }
+  @press("")
+}
+
+// Opens the previewed sale, replaces a detail, and closes it.
+fn Driver.change(edit self, title: Str, text: Str) -> Text {
+  _ = @press("S\r")
+  _ = @retype(title, text)
+  @leave_sales()
+}
+
+test "an open sale shows all that's saved for it at once" {
+  sale = Sale {
+    ..starter.sales[1],
+    payment: :installments(Plan { count: 4, each: -9_999_999_999.99 }),
+  }
+
+  var driver = start()
+  driver.state = App.new(Template { ..starter.first_template, sales: [sale] })
+  lines = driver.press("S\r").lines().map(line => line.replace("│", "").words().list().join(" "))
+  expect lines[2..21] == [
+    "Name Tipped credit",
+    "Share of the mix 220",
+    "Payment Installments",
+    "Installment count 4",
+    "Installment amount -$9,999,999,999.99",
+    "Merchant name THE OLD LIGHTHOUSE OYSTER BAR & GRILL",
+    "Address 1180 North Harbor Boulevard, Port Townsend",
+    "Terminal T0412",
+    "Date 2027-01-09",
+    "Time 21:47",
+    "Receipt number 004217",
+    "Card brand AMERICAN EXPRESS",
+    "Card number ****0005",
+    "Cardholder MARIA DA CONCEIÇÃO ALBUQUERQUE",
+    "Approval code A81C07",
+    "Subtotal $186.40",
+    "Tip $37.28",
+    "Total $223.68",
+    "Signed Yes",
+  ]
+}
+
+test "a long text wraps in an open sale" {
+  var driver = start()
+  _ = driver.press("S\r")
+  expect driver.retype("Address", "Long Road ".repeat(20) + "Dover").contains("Dover")
+}
+
+test "in a narrow window, an open sale shows an amount whole or not at all" {
+  columns = each(8..=50)
+  var driver = start((columns, 24))
+  driver.state.change_sale(0, Sale { ..starter.sales[0], total: -9_999_999_999.99 })
+  line = driver.highlight_after("S\r" + "j".repeat(15))
+
+  // The dialog takes five of the columns.
+  expect if columns >= 23 { line.contains("-$9,999,999,999.99") } else { not line.contains("9") }
+}
+
+test "in a small window, each line of an open sale can be seen in its turn" {
+  var small = start((each(40, 80), each(6, 7, 12, 20))), large = start()
+  var keys = "Sjj\r"
+  for _ in 0..19 {
+    expect small.highlight_after(keys).words().list() == large.highlight_after(keys).words().list()
+    keys = "j"
+  }
+}
+
+test "Esc goes back one dialog at a time, to the line that was chosen" {
+  var driver = start()
+  _ = driver.press("Sjjjj\r")
+  title = each("Payment", "Total")
+  driver.choose_line(title)
+  _ = driver.press("j")
+  expect driver.highlight_after("\x1b").starts_with(title)
+  expect driver.highlight_after("\x1b").starts_with("Refund")
+  expect not driver.press("\x1b").contains("Sample sales") and driver.state.past.is_empty()
+}
+
+test "the offers follow a copy's terminal, and its original keeps its own" {
+  var driver = start()
+  _ = driver.press("Sc\x1b")
+  expect driver.change("Terminal", "LANE-412").contains("5 rows to combine")
+  expect driver.press("c").contains("Date, Time + Terminal")
+
+  _ = driver.leave_sales()
+  expect driver.change("Terminal", "LANE-0412").contains("4 rows to combine")
+  expect not driver.press("c").contains("Date, Time + Terminal")
+  expect driver.state.template.sales[..2].map(sale => sale.terminal) == ["T0412", "LANE-0412"]
+}
+
+test "a total that's typed is printed whole" {
+  var driver = start()
+  expect driver.change("Total", each("1299", "1,299.0", "$1,299.00")).contains(" $1,299.00│")
+  expect driver.change("Total", "-$9,999,999,999.99").contains(" -$9,999,999,999.99│")
+}
+
+test "what's refused gets a reason, and changes nothing" {
+  (title, typed, reason) = each(
+    ("Total", "4.755", "two decimals at most"),
+    ("Total", "12,50", "Type an amount"),
+    ("Total", "1234,567", "Type an amount"),
+    ("Total", "1e3", "Type an amount"),
+    ("Total", "10000000000", "to $9,999,999,999.99."),
+    ("Total", "", "Type an amount"),
+    ("Name", "", "A sale needs a name."),
+    ("Installment count", "1", "from 2"),
+  )
+
+  var driver = start()
+  _ = driver.press(if title == "Installment count" { "Sjj\r" } else { "S\r" })
+  expect driver.retype(title, typed).contains(reason)
+  expect driver.leave_sales().contains("Sample 1 of 10")
+  expect driver.state.template.value == starter.first_template and driver.state.past.is_empty()
+}
+
+test "the receipts, paper and flags follow a tip, a payment and an approval code" {
+  var driver = start()
+  tipped = driver.change("Tip", "0")
+  expect tipped.contains("│Tip                        $0.00│") and not tipped.contains("│Subtotal")
+  expect tipped.contains(" $4.75│") and tipped.contains("32 wide: 140.6 m")
+  expect driver.change("Tip", "").contains("32 wide: 136.4 m")
+
+  _ = driver.press("S\rjj\rj\r")
+  screen = driver.leave_sales()
+  expect screen.contains("INSTALLMENT SALE") and screen.contains("32 wide: 144.8 m")
+  expect screen.contains("│Payments                       2│")
+  expect screen.contains("│Each                       $0.00│")
+
+  expect driver.change("Approval code", "").contains("Approval code is missing from 2 samples")
+  expect driver.state.cause_of(driver.state.review.flags[0]) is :no_value(_)
+}
+
+test "a new payment starts afresh, and the one that a sale has is kept" {
+  expect state_after("S\rjj\rjj\r").template.sales[0]
+    == Sale { ..starter.sales[0], payment: :refund(Refund { original_receipt: "000000" }) }
+  expect state_after("Sjj\rjj\rk\r").template.sales[2]
+    == Sale { ..starter.sales[2], payment: :credit }
+  expect state_after("S" + "j".repeat(each(0..5)) + "\rjj\r\r").past.is_empty()
+}
+
+test "each change is one step for undo, and previews its sale" {
+  var driver = start()
+  _ = driver.press("Sjj\r")
+  driver.choose_line("Signed")
+  signed = Sale { ..starter.sales[2], is_signed: true }
+  expect driver.state.sample().sale == signed
+
+  _ = driver.retype("Name", "Sofa")
+  expect driver.leave_sales().contains("Sofa, customer copy")
+  expect driver.press("u").contains("unsaved") and driver.state.sample().sale == signed
+  expect not driver.press("u").contains("unsaved")
+}
+
+test "Enter alone keeps a text as it was, whatever a file put in it" (address: Text) {
+  sale = Sale { ..starter.sales[0], address: "{address}\n\t\x1b " }
+  var driver = start()
+  driver.state = App.new(Template { ..starter.first_template, sales: [sale] })
+  _ = driver.press("S\rjjjj\r\r")
+  expect driver.state.dialog == :sale(0) and driver.state.template.sales == [sale]
 }

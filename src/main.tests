@@ -2,6 +2,7 @@
 import sockets { FakeSignals }
 import system { FakeDisk, FakeEnv, FakeLog, FakeStdin, FakeStdout }
 import unix { FakeTerminal }
+import ./sale { Sale }
 import ./starter
 import ./template { Template }
 
@@ -40,6 +41,23 @@ test "a template is saved, and opened again" {
   Env.arguments = ["till.json"]
   expect run_typing(["+s", "+s", "q"]) == 0 and saved_in("till.json") == at_width(34)
   expect run_typing(["+s", "q"]) == 0 and saved_in("till.json") == at_width(35)
+}
+
+test "a sale that was copied and changed is saved, and opened again" {
+  expect run_typing(["Sc\rjjjjj\r\x15LANE-0412\r", "\x1b", "\x1b", "s", "q"]) == 0
+  duplicate = Sale { ..starter.sales[0], name: "Small credit 2", share: 0, terminal: "LANE-0412" }
+  edited = Template {
+    ..starter.first_template,
+    sales: starter.sales[..1] + [duplicate] + starter.sales[1..],
+  }
+
+  expect saved_in("receipt.json") == edited
+
+  Stdout.out.clear()
+  expect run_typing(["Sj\r", "\x1b", "\x1b", "q"]) == 0
+  expect ["of 12", "4 rows to combine", "136.4 m", "LANE-0412"].all(
+    text => Stdout.out.contains(text)
+  )
 }
 
 test "quitting asks about unsaved changes" {

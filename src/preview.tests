@@ -238,7 +238,8 @@ fn paper_in(row: [tui.Run]) -> Text {
 
 // These open each kind of dialog, once a required field has been deleted.
 const openers: List<Text> = [
-  "f", "r", "r\r", "e", "b", "jjjjjje", "!", "c", "m", "m\r", "S", "?", "q",
+  "f", "r", "r\r", "e", "b", "jjjjjje", "!", "c", "m", "m\r", "S", "S\r", "S\r\r", "S\rjj\r", "?",
+  "q",
 ]
 
 test "under any dialog, a line of paper is seen whole or not at all" (

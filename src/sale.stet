@@ -6,6 +6,21 @@ pub data Plan { count: InstallmentCount, each: Amount }
 pub type InstallmentCount = Int where it >= 2
 pub data Refund { original_receipt: Text }
 
+// A payment without its details.
+pub table Method | title: Str {
+  credit         | "Credit"
+  installments   | "Installments"
+  refund         | "Refund"
+}
+
+pub fn Payment.method(self) -> Method {
+  match self {
+    :credit => :credit
+    :installments(_) => :installments
+    :refund(_) => :refund
+  }
+}
+
 // What a terminal knows about one sale. A text that's blank isn't printed.
 pub data Sale {
   name: Text,
@@ -30,6 +45,18 @@ pub data Sale {
 
 // A copy has no share of the mix, so that it leaves the paper estimate as it was.
 pub fn Sale.duplicate(self) -> Sale { Sale { ..self, name: "{@name} 2", share: 0 } }
+
+// A sale that's already paid that way keeps its payment's details.
+pub fn Sale.paid_by(self, method: Method) -> Sale {
+  if @payment.method() == method { return self }
+  payment: Payment = match method {
+    :credit => :credit
+    :installments => :installments(Plan { count: 2, each: 0 })
+    :refund => :refund(Refund { original_receipt: "000000" })
+  }
+
+  Sale { ..self, payment }
+}
 
 pub table Recipient | title: Str {
   customer          | "Customer copy"
