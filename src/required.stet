@@ -27,7 +27,7 @@ pub spec fn is_lost(outline: Outline, sample: Sample, field: Field) -> Bool {
     and not (receipt.has_value(field, sample) and is_reached(outline, sample, field))
 }
 
-spec fn is_reached(outline: Outline, sample: Sample, field: Field) -> Bool {
+pub spec fn is_reached(outline: Outline, sample: Sample, field: Field) -> Bool {
   any at, entry in outline.entries {
     is_hider(outline.entries, sample, at, none) and entry.cells().any(cell => cell.field == field)
   }
