@@ -6,6 +6,7 @@ import ./moves { Changed, Direction }
 import ./outline { Cell, Entry, Part, Place }
 import ./required { Cause, Flag }
 import ./review { Review }
+import ./risk { Risk }
 import ./sale { Condition, Sale, Sample }
 import ./template { Sales, Template }
 import ./words { Width }
@@ -228,7 +229,7 @@ pub fn App.cause_of(self, flag: Flag) -> Cause {
 }
 
 pub fn App.list_flags(edit self) {
-  if @review.flags.is_empty() { @notice = "No required field is missing." } else { @open(:flags) }
+  if @review.is_clear() { @notice = "No required field is missing." } else { @open(:flags) }
 }
 
 // Previews a sample that lacks the field, and selects the field if it's in the outline.
@@ -239,6 +240,18 @@ pub fn App.go_to(edit self, flag: Flag) {
   } else {
     @notice = "Press f or r to add {flag.field.title}."
   }
+}
+
+// Adds a sale that has the risk, which makes it a flag, and goes to that.
+pub fn App.add_sale_for(edit self, risk: Risk) {
+  spec before = old @template.value
+  claim @has_only_changed_sales(before)
+  claim @template.sales == before.sales + [risk.kind.example(before.sales)]
+
+  sales = @template.sales + [risk.kind.example(@template.sales)]
+  @commit_sales(sales, previewed: sales.size - 1)
+  found = copy @review
+  @go_to(found.flags.first_where(flag => flag.field == risk.field) else panic("the sale lacks it"))
 }
 
 pub fn App.is_offered(self, entry: Size) -> Bool {
@@ -327,13 +340,15 @@ pub fn App.has_unsaved_changes(self) -> Bool { @template != @saved }
 
 pub fn App.mark_saved(edit self) {
   @saved = @template
-  missing = @review.flags.size
-  @notice = if missing == 0 {
-    "Saved."
-  } else {
-    "Saved, with {missing.with_noun("required field", "required fields")} missing."
+  @notice = match (@review.flags.size, @review.risks.size) {
+    (0, 0) => "Saved."
+    (missing, 0) => "Saved, with {required_fields(missing)} missing."
+    (0, at_risk) => "Saved, with {required_fields(at_risk)} at risk."
+    (missing, at_risk) => "Saved, with {required_fields(missing)} missing and {at_risk} at risk."
   }
 }
+
+fn required_fields(count: Int) -> Text { count.with_noun("required field", "required fields") }
 
 // Whether the outline and the selection are those of the change, and the rest is as it was.
 spec fn App.has_only_made(self, changed: Changed, before: Template) -> Bool {

@@ -82,7 +82,11 @@ fn title(state: App, dialog: Dialog) -> Text {
     }
     :add_block => "Print this only…"
     :edit_block => "Print this block only…"
-    :flags => "Required fields that are missing"
+    :flags => if state.review.risks.is_empty() {
+      "Required fields that are missing"
+    } else {
+      "Required fields that are missing or at risk"
+    }
     :offers => "Rows that fit on one line of {state.template.width} in every sample"
     :mix => "The mix of sales"
     :share(sale_index) => "How many sales like {state.template.sales[sale_index].name}?"
@@ -185,11 +189,23 @@ fn add(edit state: App, target: Target) {
   }
 }
 
+// The risks follow the flags. They're wrapped, since they're too long for one line.
 fn flags(edit state: App) {
-  found = copy state.review.flags
-  lines = found.map(flag => review_panes.describe(state, flag))
-  if pick(edit state, found.size, at => (lines[at], "")) is some(choice) {
-    state.go_to(found[choice])
+  found = state.review
+  lines = found.flags.map(flag => review_panes.describe(state, flag))
+    + found.risks.map(risk => review_panes.describe_risk(state, risk))
+  flag_count = found.flags.size
+  hint = if state.choice < flag_count { "Enter choose" } else { "Enter add a sale like that" }
+  choice = pick_drawn(edit state, lines.size, hint, at => if at < flag_count {
+    show_with_remark(lines[at], "")
+  } else {
+    ui.text(lines[at])
+  }) else return
+
+  if choice < flag_count {
+    state.go_to(found.flags[choice])
+  } else {
+    state.add_sale_for(found.risks[choice - flag_count])
   }
 }
 

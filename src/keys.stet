@@ -22,7 +22,7 @@ pub table Command | key: Char | help: Str {
   remove          | 'x'       | "delete (Delete)"
   undo            | 'u'       | "undo"
   redo            | 'U'       | "redo"
-  list_flags      | '!'       | "go to a missing field"
+  list_flags      | '!'       | "go to a missing field, or a risk"
   list_offers     | 'c'       | "combine short rows"
   mix             | 'm'       | "change the mix of sales"
   list_sales      | 'S'       | "edit the sample sales"

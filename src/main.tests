@@ -69,6 +69,12 @@ test "a template that lacks a required field is saved with a warning" {
   expect run_typing(["xs", "q"]) == 0 and Stdout.out.contains("1 required field missing")
 }
 
+test "a template with a field at risk is saved with a warning, and with no more sales" {
+  expect run_typing(["j".repeat(8) + "bjjjjj\rs", "q"]) == 0
+  expect Stdout.out.contains("Saved, with 1 required field at risk.")
+  expect saved_in("receipt.json")?.sales == starter.sales
+}
+
 test "a save that fails doesn't quit" {
   Fs.free_bytes = 0
   expect run_typing(["+q", "s", "\x03"]) == 130

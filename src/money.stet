@@ -52,7 +52,7 @@ pub fn written(amount: Amount) -> List<Char> {
 }
 
 pub table Unreadable | message: Str {
-  malformed          | "Type an amount like 1299 or -$1,299.50, with two decimals at most."
+  malformed          | "Type an amount like 4.75 or -$1,299, with two decimals at most."
   too_large          | "An amount is from -$9,999,999,999.99 to $9,999,999,999.99."
 }
 

@@ -3,10 +3,14 @@ import ./combine { Offer }
 import ./field { Field }
 import ./paper { Usage }
 import ./required { Flag, is_flagged, is_lost }
+import ./risk { Risk, is_left_out, is_real }
 import ./sale { Recipient, Sample }
 import ./template { Template }
 
-pub data Review { flags: List<Flag>, offers: List<Offer>, usage: List<Usage> }
+pub data Review { flags: List<Flag>, risks: List<Risk>, offers: List<Offer>, usage: List<Usage> }
+
+// Whether the designer is told that no required field is missing.
+pub fn Review.is_clear(self) -> Bool { @flags.is_empty() and @risks.is_empty() }
 
 pub fn of(template: Template) -> Review {
   // Both copies of every sale are checked, whatever its share of the mix.
@@ -18,6 +22,17 @@ pub fn of(template: Template) -> Review {
           == is_lost(template.outline, Sample { sale, recipient: :merchant }, field)
     }
   }
+
+  // If nothing is said to be missing, no sale that there could be loses a required field to the
+  // outline, on either copy.
+  claim if result.is_clear() {
+    every sample: Sample {
+      every field: Field { not is_left_out(template.outline, sample, field) }
+    }
+  }
+
+  // There's no false alarm.
+  claim every each in result.risks { is_real(each, template.outline) }
 
   // An offer fits on the chosen paper, in both copies of every sale.
   claim every offer in result.offers {
@@ -40,8 +55,10 @@ pub fn of(template: Template) -> Review {
   }
 
   samples = template.samples()
+  flags = required.flags(template.outline, samples, template.width)
   Review {
-    flags: required.flags(template.outline, samples, template.width),
+    risks: risk.risks(template.outline, template.sales, flags),
+    flags,
     offers: combine.offers(template.outline, samples, template.width),
     usage: paper.widths_around(template.width)
       .map(width => paper.usage(template.outline, samples, width)),

@@ -16,11 +16,11 @@ const hints = "? keys  HJKL move  f field  b block  n sample  w width  s save  q
 
 // This runs again after every key, so change the state only inside a handler.
 pub fn show(edit state: App) {
-  ui.with_size((columns, _) => ui.row(height: :fill, () => {
+  ui.with_size((columns, rows) => ui.row(height: :fill, () => {
     beside_preview = columns - preview.columns_for(state.template.width)
     ui.column(width: :fixed(beside_preview.clamp(narrowest_outline, widest_outline)), () => {
       outline_pane.show(edit state)
-      review_panes.checks(state)
+      review_panes.checks(state, most_rows: rows * 2 / 5)
       review_panes.paper_use(state)
     })
 

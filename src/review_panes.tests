@@ -1,0 +1,139 @@
+// These tests meet risks on the screen, and choose them.
+import ./driver { Driver, screen_after, start }
+import ./outline
+import ./sale { Refund, Sale }
+import ./starter
+import ./template
+
+// Returns the text in the box with that title, as if it were on one line.
+fn box_text(screen: Str, title: Str) -> Text {
+  lines = screen.lines().map(line => line.trim_start())
+  top = lines.find_where(line => line.contains("╭ {title} ")) else panic("there's no such box")
+  below = lines[top + 1..]
+  inside = below[..below.find_where(line => not line.starts_with("│")) else below.size]
+  inside.flat_map(line => line.split_text("│").list()[1].words().list()).join(" ")
+}
+
+fn checks_in(screen: Str) -> Text { box_text(screen, "Checks") }
+
+fn Driver.notice_of_saving(edit self) -> Text {
+  @state.mark_saved()
+  @state.notice
+}
+
+// Puts the [Original receipt] row in a new "If signed" block.
+const hide_original_receipt = "j".repeat(8) + "bjjjjj\r"
+
+const unsigned_refund_risk = `Original receipt would be missing from "Refund, no tip, unsigned", customer copy: inside "If signed"`
+
+test "a field that only the samples happen to have is shown as a risk" {
+  expect checks_in(screen_after("")) == "✓ No required field is missing ↓ 5 rows to combine (c)"
+  expect checks_in(screen_after(hide_original_receipt))
+    == "? {unsigned_refund_risk} ↓ 5 rows to combine (c)"
+
+  listed = screen_after(hide_original_receipt + "!")
+  expect box_text(listed, "Required fields that are missing or at risk")
+    .contains(unsigned_refund_risk)
+  expect not listed.contains("No required field is missing")
+}
+
+test "choosing a risk adds a sale that makes it a flag, and one u takes that back" {
+  var driver = start()
+  _ = driver.press(hide_original_receipt)
+  expect driver.notice_of_saving() == "Saved, with 1 required field at risk."
+
+  screen = driver.press("!\r")
+  added = Sale { ..starter.sales[4], name: "Refund, no tip, unsigned", share: 0, is_signed: false }
+  expect driver.state.template.sales == starter.sales + [added]
+  expect driver.state.sample().title() == "Refund, no tip, unsigned, customer copy"
+  expect screen.contains("»Original receipt«") and screen.contains("32 wide: 136.4 m")
+  expect checks_in(screen)
+    == `✗ Original receipt is missing from 2 samples: inside "If signed" ↓ 5 rows to combine (c)`
+
+  undone = driver.press("u")
+  expect checks_in(undone).contains(unsigned_refund_risk) and undone.contains("Sample 9 of 10")
+  expect not driver.state.has_unsaved_changes()
+}
+
+test "a risk for a payment that no sale has is shown by a copy of the first sale" {
+  var driver = start()
+  expect checks_in(driver.press("Sjjjjx\x1b")).starts_with("✓ No required field is missing")
+  expect checks_in(driver.press("j".repeat(8) + "x")).contains(
+    `Original receipt would be missing from "Refund, no tip, unsigned", customer copy: not in the outline`
+  )
+
+  expect driver.press("!\r").contains("Press f or r to add Original receipt.")
+  expect driver.state.sample().sale == Sale {
+    ..starter.sales[0],
+    name: "Refund, no tip, unsigned",
+    share: 0,
+    payment: :refund(Refund { original_receipt: "000000" }),
+  }
+}
+
+// Leaves only "Small credit", with its signature in "If tipped" and its total in "If credit".
+fn with_two_risks(size: (Int, Int) = (80, 24)) -> Driver {
+  var driver = start(size)
+  _ = driver.press("Sjxxxx\x1b")
+  _ = driver.press("j".repeat(22) + "bjjjj\r" + "k".repeat(7) + "b\r")
+  driver
+}
+
+const total_risk =
+  `Total would be missing from "Installments, no tip, unsigned", customer copy: inside "If credit"`
+
+const signature_risk =
+  `Signature line would be missing from "Credit, no tip, signed", merchant copy: inside "If tipped"`
+
+const empty_terminal = "S\rjjjjj\r\x15\r"
+
+test "risks come after flags, and a save warns of both" {
+  var driver = with_two_risks()
+  expect checks_in(driver.press("")).starts_with("? {total_risk} ? {signature_risk} ↓")
+  expect driver.notice_of_saving() == "Saved, with 2 required fields at risk."
+
+  _ = driver.press(empty_terminal + "\x1b")
+  flag = "Terminal is missing from 2 samples: the sale has no value"
+  expect checks_in(driver.press("\x1b")).starts_with("✗ {flag} ? {total_risk} ? {signature_risk} ↓")
+  expect driver.notice_of_saving() == "Saved, with 1 required field missing and 2 at risk."
+
+  // The last one that's listed is on the merchant's copy.
+  expect driver.highlight_after("!") == flag
+  _ = driver.press("jj\r")
+  expect driver.state.sample().title() == "Credit, no tip, signed, merchant copy"
+  expect driver.state.selected_cell().field == :signature
+}
+
+// Leaves only "Small credit", with every row in "If credit".
+fn with_many_risks(size: (Int, Int)) -> Driver {
+  var driver = start(size)
+  block = outline.Entry { depth: 0, part: :block(:credit) }
+  enclosed = outline.Outline {
+    entries: [block] + outline.deepened(starter.first_outline.entries, 1),
+  }
+
+  driver.state =
+    App.new(template.Template { width: 32, outline: enclosed, sales: [starter.sales[0]] })
+  driver
+}
+
+test "each risk is spelled out or counted, and the outline keeps some room" {
+  var driver = with_many_risks((80, each(24, 40, 130)))
+  driver.state.set_width(each(32, 42, 53))
+  screen = driver.press("")
+  spelled_out = checks_in(screen).count("would be missing")
+  expect spelled_out > 0 and screen.contains("[Merchant")
+  expect spelled_out == 14 or checks_in(screen).contains("? {14 - spelled_out} more at risk (!)")
+}
+
+test "each risk can be read in the list, and chosen, even in a small window" {
+  var driver = with_many_risks(each((80, 24), (80, 6), (40, 10)))
+  at = each(0..14)
+  risk = driver.state.review.risks[at]
+  expect driver.highlight_after("!" + "j".repeat(at)).words().list().join(" ")
+    == describe_risk(driver.state, risk)
+
+  _ = driver.press("\r")
+  expect driver.state.selected_cell().field == risk.field and driver.state.past.size == 1
+  expect driver.state.sample().title() == "{risk.kind.name()}, {risk.recipient.name} copy"
+}
