@@ -229,3 +229,75 @@ test "Enter alone keeps a text as it was, whatever a file put in it" (address: T
   _ = driver.press("S\rjjjj\r\r")
   expect driver.state.dialog == :sale(0) and driver.state.template.sales == [sale]
 }
+
+type SaleStep =
+  | duplicate(u8)
+  | delete(u8)
+  | change_total(u8, money.Amount)
+  | preview(u8)
+  | undo
+  | redo
+
+test "editing sales agrees with a plain list of them" (steps: List<SaleStep>) {
+  var driver = start()
+  var history: List<List<Sale>> = [starter.sales], now = 0
+  for step in steps.first_items(20) {
+    var sales = copy history[now], previewed: Int? = none
+    match step {
+      :duplicate(choice) => {
+        at = choice % sales.size
+        _ = driver.press(list_at(at) + "c")
+        sales.insert(at + 1, Sale { ..sales[at], name: sales[at].name + " 2", share: 0 })
+        previewed = at + 1
+      }
+      :delete(choice) => {
+        at = choice % sales.size
+        _ = driver.press(list_at(at) + "x")
+        if sales.size > 1 { sales.remove(at) }
+        previewed = if at < sales.size { at } else { at - 1 }
+      }
+      :change_total(choice, total) => {
+        at = choice % sales.size
+        _ = driver.press(list_at(at) + "\r\x1b[Fk\r\x15{total.text()}\r")
+        sales[at].total = total
+        previewed = at
+      }
+      :preview(count) => _ = driver.press("N".repeat(count % 4))
+      :undo => {
+        _ = driver.press("u")
+        now = max(now - 1, 0)
+      }
+      :redo => {
+        _ = driver.press("U")
+        now = min(now + 1, history.size - 1)
+      }
+    }
+
+    if step is not (:undo | :redo) and sales != history[now] {
+      now += 1
+      history = history[..now] + [sales]
+    }
+
+    _ = driver.leave_sales()
+    expect driver.state.template.value == Template { ..starter.first_template, sales: history[now] }
+    expect driver.state.has_unsaved_changes() == (history[now] != starter.sales)
+    if previewed is some(at) { expect driver.state.sale_index() == at }
+  }
+}
+
+// The keys that list the sales, and select the one at that position.
+fn list_at(at: Size) -> Text { "S\x1b[H" + "j".repeat(at) }
+
+test "no keys or clicks in the sales' dialogs change the outline" (choices: List<u8>) {
+  var driver = start()
+  for choice in choices.first_items(60) {
+    _ = driver.press(if driver.state.dialog is none { "S" } else { "" })
+    events = driver.session.active_events()
+    driver.session.send_event(events[choice % events.size])
+    _ = driver.press("")
+    expect driver.state.template.outline == starter.first_outline
+  }
+
+  while not driver.state.past.is_empty() { driver.state.undo() }
+  expect driver.state.template.value == starter.first_template
+}

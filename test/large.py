@@ -1,5 +1,6 @@
 #!/usr/bin/env python3
-"""Opens a template with 3,000 entries in the built program, $PROGRAM, edits it and saves it."""
+"""Opens large templates in the built program, $PROGRAM, edits them and saves them."""
+import copy
 import fcntl
 import json
 import os
@@ -32,6 +33,7 @@ def run(keys):
 
 
 template = run(b"sq")
+small = copy.deepcopy(template)
 entries = template["outline"]["entries"]
 entries *= 3000 // len(entries)
 
@@ -46,3 +48,20 @@ with open("till.json", "w") as file:
 saved = run(b"Jwv\x1b[Fsq")
 entries[0], entries[1] = entries[1], entries[0]
 assert saved == {**template, "width": 42}
+
+# There are 2,000 sales, and only signed refunds print their original receipt.
+sales = small["sales"] = [dict(sale) for sale in small["sales"] * 400]
+sales[-1]["address"] = "x" * 100_000
+small["outline"]["entries"][7]["part"] = {"block": "signed"}
+with open("till.json", "w") as file:
+    json.dump(small, file)
+
+# Add a sale for that risk. Then delete the first sale, copy the last but one, and retype its total.
+# Esc is written so that the key after it isn't read as Alt and that key.
+escape, home, end = b"\x1b[27u", b"\x1b[H", b"\x1b[F"
+total = b"\r" + end + b"k\r\x15-$9,999,999,999.99\r"
+saved = run(b"!\rS" + home + b"x" + end + b"kc" + total + escape * 2 + b"sq")
+assert saved["outline"] == small["outline"] and saved["sales"][:-2] == sales[1:]
+copied, added = saved["sales"][-2:]
+assert copied == {**sales[-1], "name": "Refund 2", "share": 0, "total": -9_999_999_999.99}
+assert added["name"] == "Refund, no tip, unsigned" and not added.get("is_signed")
