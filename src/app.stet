@@ -234,8 +234,9 @@ pub fn App.list_flags(edit self) {
 
 // Previews a sample that lacks the field, and selects the field if it's in the outline.
 pub fn App.go_to(edit self, flag: Flag) {
+  cause = @cause_of(flag)
   @sample_index = flag.samples[0]
-  if @cause_of(flag).place() is some(place) {
+  if cause.place() is some(place) {
     @select(place)
   } else {
     @notice = "Press f or r to add {flag.field.title}."

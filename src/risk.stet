@@ -1,10 +1,12 @@
 // Finds the required fields that every sample has, but that some other kind of sale would lose.
 import ./field { Field }
 import ./kind { Kind }
-import ./outline { Outline }
+import ./outline { Outline, is_hider }
 import ./required { Flag, is_reached }
 import ./sale { Recipient, Sale, Sample, samples_of }
 import ./template { Sales }
+
+part proofs/risk
 
 // The first kind and copy that would lack the field.
 pub data Risk { field: Field, kind: Kind, recipient: Recipient }
@@ -44,7 +46,21 @@ pub fn risks(outline: Outline, sales: Sales, flags: [Flag]) -> List<Risk> {
   }
 
   examples = samples_of(kind.all.map(each => each.example(sales)))
+  prove every sample: Sample { examples.any(example => is_alike(example, sample)) }
+
   left_out = examples.map(sample => fields_left_out(outline, sample))
+  prove every at, example in examples {
+    every field: Field {
+      every sample: Sample {
+        if is_alike(example, sample) {
+          left_out[at].has(field) == is_left_out(outline, sample, field)
+        }
+      }
+    }
+  } by {
+    alike_samples_agree(outline, example)
+  }
+
   Field.all.filter_map(field => {
     if flags.any(flag => flag.field == field) { return none }
     first = examples[try left_out.find_where(fields => fields.has(field))]
@@ -56,9 +72,19 @@ fn fields_left_out(outline: Outline, sample: Sample) -> List<Field> {
   claim every field: Field { result.has(field) == is_left_out(outline, sample, field) }
 
   hiders = outline.hiders(sample)
-  Field.all.filter(
-    field => field.is_required_in(sample) and not any at, entry in outline.entries {
-      hiders[at] is none and entry.cells().any(cell => cell.field == field)
+  var printed = Set<Field>()
+  for at, entry in outline.entries {
+    invariant every field: Field {
+      printed.has(field) == any earlier in 0..at {
+        is_hider(outline.entries, sample, earlier, none)
+          and outline.entries[earlier].cells().any(cell => cell.field == field)
+      }
     }
-  )
+
+    if hiders[at] is none { printed.extend(entry.cells().filter_map(cell => cell.field)) }
+  }
+
+  prove every field: Field { printed.has(field) == is_reached(outline, sample, field) }
+  prove every field: Field { Field.all.has(field) }
+  Field.all.filter(field => field.is_required_in(sample) and not printed.has(field))
 }
