@@ -57,13 +57,15 @@ pub table Unreadable | message: Str {
 }
 
 // Whether the amount has the sign and every digit that were typed, with the point in the same
-// place.
-pub spec fn is_exactly(amount: Amount, typed: [u8]) -> Bool { amount.units == cents_in(typed) }
-
-spec fn cents_in(typed: [u8]) -> Int {
-  point = typed.find('.') else typed.size
-  unit = if typed.size <= point + 1 { 100 } else if typed.size == point + 2 { 10 } else { 1 }
-  (if typed.first() == '-' { -1 } else { 1 }) * digits_in(typed) * unit
+// place. That leaves no room for a digit that's finer than a cent.
+pub spec fn is_exactly(amount: Amount, typed: [u8]) -> Bool {
+  signed_digits = if typed.has('-') { -digits_in(typed) } else { digits_in(typed) }
+  point = typed.find('.') else return amount.units == 100 * signed_digits
+  match typed[point + 1..].count(byte => byte.is_digit()) {
+    1 => amount.units == 10 * signed_digits
+    2 => amount.units == signed_digits
+    else => false
+  }
 }
 
 // The number that the digits make, whatever is between them.
@@ -78,9 +80,6 @@ spec fn digits_in(typed: [u8]) -> Int {
 // Reads an amount as a designer types it, such as "1299" or "-$1,299.5".
 pub fn read_typed(typed: [u8]) -> Amount {
   claim if succeeds { is_exactly(result, typed) }
-
-  // No digit is finer than a cent, so there's none to round.
-  claim if succeeds and typed.find('.') is some(point) { typed.size <= point + 3 }
 
   point = typed.find('.') else typed.size
   (whole, fraction) = (typed[..point], typed[point..])
