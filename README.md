@@ -2,8 +2,8 @@
 
 A full-screen terminal program for designing a payment receipt. You nest fields into rows, and rows
 into blocks that print only for some sales. After every move it wraps and aligns the sample receipts,
-flags required fields that are missing from any of them, estimates the paper used per thousand sales,
-and offers short rows that could share a line.
+flags required fields that are missing from any of them, warns of those that another kind of sale would
+lose, estimates the paper used per thousand sales, and offers short rows that could share a line.
 
     stet build
     tmp/main till.json
@@ -20,14 +20,22 @@ uses receipt.json. A wider window shows more receipts side by side.
 | `x` `B` `u` `U` | Delete, remove a block but keep its contents, undo, redo. |
 | `n` `N` `w` `+` `-` `v` | Choose the sample and the width, and whether to compare samples or widths. |
 | `p` | Preview the next part of a row that's taller than the window. |
-| `!` `c` `m` | Go to a missing field, combine rows, or change the mix of sales. |
+| `!` `c` `m` | Go to a field that's missing or at risk, combine rows, or change the mix of sales. |
+| `S` | List the sample sales. There Enter opens one, `c` copies it and `x` deletes it. |
 | `s` `q` `?` | Save, quit, list the keys. |
 
 To try it, select `[Total]` and press `L`. It slips into "If tipped", and is flagged as missing from
 eight samples. Press `u` to undo that, and then `c` and Enter to combine two rows and save some paper.
 
-The template is JSON, and holds the sample sales too. To preview your own merchants and amounts, save
-it and edit its `sales`.
+The template is JSON, and holds the sample sales too. To preview your own merchants and amounts, press
+`S` and open a sale. Enter changes the selected line, and Esc goes back. Type an amount as `1299`,
+`1,299.5` or `-$1,299.50`, and empty a tip or a subtotal to remove it. Back at the outline, `u` undoes
+each change.
+
+The samples may not have every kind of sale: credit, installments or refund, tipped or not, and signed
+or not. So a required field is *at risk* if no sample lacks it, but one of those twelve kinds would.
+The checks show that with a `?`. Choosing it under `!` adds a sample sale of that kind, and the risk
+becomes a flag.
 
 ## Limits
 - A price that's typed in a text with any space in it, even a no-break one, is two words. So "$ 12.50"
@@ -57,8 +65,12 @@ undoes the key that caused it.
   that receipt. That's just when no printed row holds it, or the sale has no value that can be seen.
 - Two rows are offered for combining exactly when they're neighbors in one block and, joined, they
   take at most one line in every sample and save a line in some.
-- Both checks cover both copies of every sale, at the chosen width. The flags, offers and estimates
-  that the screen draws from are those of the current template.
+- Both checks cover both copies of every sale, at the chosen width. The flags, risks, offers and
+  estimates that the screen draws from are those of the current template.
+- If there's no flag and no risk, then for any sale that there could be, each copy prints a row that
+  holds each field that it requires. If there's a sale that wouldn't, that field is flagged or at risk.
+- Every risk is real: each sale of its kind requires the field on that copy, and prints no row that
+  holds it. A field that's flagged isn't at risk too.
 
 **Changes**
 - A move changes only the place of what's moved, and a row that loses its last cell goes. A block keeps
@@ -67,6 +79,14 @@ undoes the key that caused it.
 - A move is refused only if there's nowhere to go, and then the template doesn't change.
 - Combining puts the two rows' cells in one row, in order, which prints for the same samples. Nothing
   else in the template changes.
+
+**Sales**
+- An amount that's accepted has the sign and every digit that were typed, with the point in the same
+  place, so it's never rounded. Typing one detail of a sale changes none of its other amounts.
+- Changing, copying or deleting a sale, or adding one for a risk, leaves every other sale as it was, in
+  order, and the outline and the width too. A copy follows its original, and the only sale stays.
+- A sale that's added for a risk is of that kind, and has a share of 0.
+- The previewed sample always exists, whatever is deleted or undone.
 
 **Saving**
 - The JSON that's written for a template reads back as that template, and a save writes just that.
@@ -77,7 +97,8 @@ undoes the key that caused it.
 
 ## Where the proofs stop
 The claims share these definitions with the code, so they're only tested:
-- Which fields a sample requires, which value each field has, and what each condition means.
+- Which fields a sample requires, which value each field has, what each condition means, and which
+  kind a sale is.
 - Which characters are spaces, how wide each is, and which can be seen. It's proved that printable
   ASCII can be, and that spaces, control characters and Unicode's ignorable characters, such as a
   zero-width space, can't. Whether a printer has a glyph for a character isn't known.
@@ -93,6 +114,10 @@ this program take turns.
   view, and that a dialog covers a line wholly or not at all.
 - Where a row's lines break between words, how they're aligned, and what a divider looks like.
 - The paper estimate, the saving shown with an offer, and the reason given for a flag.
+- That a field is at risk just once, for its first kind and copy, and the reason given. What the checks
+  and a save say about flags and risks.
+- Which ways of typing an amount are accepted, and what else may be typed in a sale. What a new payment,
+  a copy or a sale for a risk starts with, and which sale is previewed after a change.
 - Where a move lands. For rows and blocks, that's compared with a tree, in every nesting of up to six
   entries.
 - The other edits, undo and redo, that the selection stays in the outline, the keys and the rest of

@@ -8,6 +8,8 @@ expect parts("cut\x1bi\x1dV\u{9b}here") == ["cut", "i", "V", "here"]
 expect parts("123456789012345678") == ["123456789012345678"]
 expect parts("example.com/receipts/42") == ["example.com/receip", "ts/42"]
 expect parts("aご来店ありがとうございました") == ["aご来店ありがとう", "ございました"]
+expect parts("$ 12.50 1\u{a0}250,00 2\u{202f}500") == ["$", "12.50", "1", "250,00", "2", "500"]
+expect columns("e\u{301}".char_list()) == 2
 expect columns("CONCEIÇÃO".char_list()) == 9
 
 test "a word fits, counted in characters or in cells" (text: Text) {
