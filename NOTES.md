@@ -1,7 +1,10 @@
 # Notes
 
 ## Open questions about the spec
-None.
+- **What should a marked row do with an amount that's wider than half the paper?** The ticket has it
+  filled as on paper half as wide, but $1,249,992.00 takes 26 columns at double width, so on paper of
+  24 it would break rule 1 or rule 2. Those rules win: on just that receipt, the whole row prints at
+  normal width. Only the preview shows this. Should the checks warn of it too?
 
 ## Rules that must always hold
 1. No line is wider than the paper.
@@ -15,14 +18,18 @@ None.
    on either copy. Every risk shown is real.
 9. An amount that I type is kept exactly or refused, never rounded.
 10. Changing, copying or deleting a sale alters no other sale, and never the outline.
+11. Marking a row for double width changes no other row's lines, and pressing `d` again gives back just
+    what I had.
+12. Marks are saved with the template, and a template that was saved before there were marks opens and
+    prints as it did.
 
 ## Other rules
 - The required fields are those listed in src/field.stet, which aren't from any network's rules.
 - Every sale prints a customer's copy and a merchant's copy.
 - Amounts are in dollars, and have at most twelve digits, as on card networks.
-- Paper is 18 to 80 characters wide, so the widest amount always fits. An East Asian character counts
-  as two.
-- A word that's wider than the paper is broken, but not inside a price or a number that fits on a line,
+- Paper is 18 to 80 characters wide, so the widest amount always fits at normal width. An East Asian
+  character counts as two.
+- A word that's wider than its line is broken, but not inside a price or a number that fits on a line,
   or before an accent. An emoji of several characters may be parted.
 - Runs of spaces and control characters print as one space, and cells are at least two spaces apart.
 - A cell that doesn't fit in the rest of a line starts a new one, and so does a value that doesn't
@@ -44,6 +51,21 @@ None.
 - Quitting asks about unsaved changes. After Ctrl-C or a signal, they go in a new file in
   unsaved-receipts/, in the working folder, or are printed if that fails. Keys that are still waiting
   when a signal comes are dropped.
+
+### Double width
+- `d` marks the selected row, or the selected cell's row, or takes the mark off, as one step for undo.
+  On anything else it says "Select a row first." The outline shows `2x` before a marked row's alignment.
+- A line at double width is filled and aligned as on paper half as wide, rounded down, and an odd column
+  stays blank at the right. It takes the same 3.75 mm.
+- A marked row prints at normal width on a receipt where one of its amounts is wider than half the
+  paper, and keeps its mark. A price that's typed in a text counts too: that's a number with a `$`, or
+  with two decimals. Offers and paper go by what's printed.
+- The preview follows each character with as many blank columns as it usually takes there. An accent
+  stays on its letter, and an emoji of several characters stays whole.
+- A marked row and an unmarked one aren't offered for combining. Two marked rows make a marked one.
+- A row keeps its mark when it's moved or edited. A cell that's given its own row keeps the mark of the
+  row that it left, and one that's moved into another row prints as that row does.
+- A new row has no mark, nor does any row of the sample template.
 
 ### Editing sales
 - The list of sales starts at the one that's previewed. It and an open sale work in an 80 by 24 window.
