@@ -16,16 +16,18 @@ fn joined_row(entries: [Entry], at: Size) -> Row? {
     == (at + 1 < entries.size
       and entries[at].part is :row(_)
       and entries[at + 1].part is :row(_)
-      and entries[at].depth == entries[at + 1].depth)
+      and entries[at].depth == entries[at + 1].depth
+      and entries[at].is_double() == entries[at + 1].is_double())
   claim if result is some(row) { row.cells == entries[at].cells() + entries[at + 1].cells() }
+  claim if result is some(row) { row.is_double == entries[at].is_double() }
 
   upper = try entries.get(at)
   lower = try entries.get(at + 1)
   (:row(first), :row(second)) = (upper.part, lower.part) else return none
-  if upper.depth != lower.depth { return none }
+  if upper.depth != lower.depth or first.is_double != second.is_double { return none }
 
   align = if first.align == second.align { first.align } else { :spread }
-  Row { align, cells: first.cells + second.cells }
+  Row { align, cells: first.cells + second.cells, is_double: first.is_double }
 }
 
 pub fn combined(outline: Outline, at: Size) -> Outline {

@@ -27,6 +27,11 @@ test "rows aren't combined across a block's edge or a divider" {
   expect offered(["?refund", "  a", "?refund", "  b"], 80).is_empty()
 }
 
+test "a marked row is combined only with another, and they make a marked one" {
+  expect offered(["a", "2x b", "2x c", "d"], 80) == [1]
+  expect combined(sketched(["2x b", "2x c"]), 0) == sketched(["2x b c"])
+}
+
 test "rows that are never printed together save nothing" {
   expect offered(["tip", "original_receipt"], 80).is_empty()
   expect offered(["?refund", "  ?credit", "    a", "    b"], 80).is_empty()

@@ -97,6 +97,12 @@ pub fn realign(outline: Outline, place: Place) -> Changed {
   }))
 }
 
+// Marks a row for double width, or takes its mark off.
+pub fn toggle_double(outline: Outline, place: Place) -> Changed {
+  :row(row) = outline.entries[place.entry].part else panic("only a row is marked")
+  with_part(outline, place, :row(Row { ..row, is_double: not row.is_double }))
+}
+
 fn with_part(outline: Outline, place: Place, take part: Part) -> Changed {
   var entries = copy outline.entries
   entries[place.entry].part = part

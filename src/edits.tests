@@ -40,3 +40,18 @@ test "a text, a condition and an alignment are changed in place" {
   expect drawn(set_condition(before, at(1), :tipped)) == ["a b", ">?tipped", "  c", "  -"]
   expect realign(before, at(0)).outline.entries[0].part is :row(Row { align: :left, .. })
 }
+
+test "a row is marked for double width, and the mark is taken off again" {
+  marked = toggle_double(before, at(0, 1))
+  expect drawn(marked) == ["2x a *b", "?refund", "  c", "  -"]
+  expect toggle_double(marked.outline, at(0)).outline == before
+}
+
+test "a row keeps its mark when it's edited, and a new row has none" {
+  marked = sketched(["2x a b"])
+  expect drawn(set_text(marked, at(0, 1), "z")) == ["2x a *z"]
+  expect drawn(add_cell(marked, at(0), Cell.of(:tip))) == ["2x a b *tip"]
+  expect drawn(remove(marked, at(0, 0))) == ["2x *b"]
+  expect drawn(realign(marked, at(0))) == [">2x a b"]
+  expect drawn(add_entry(marked, at(0), row_of(Cell.of(:tip)))) == ["2x a b", ">tip"]
+}

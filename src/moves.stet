@@ -319,6 +319,8 @@ pub fn split_off(outline: Outline, place: Place) -> Changed {
       )
       and result.outline.entries[place.entry + 1].cells().size == 1
       and result.outline.entries[place.entry + 1].depth == outline.entries[place.entry].depth
+      and result.outline.entries[place.entry + 1].is_double()
+        == outline.entries[place.entry].is_double()
   }
 
   entry = outline.entries[place.entry]

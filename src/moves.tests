@@ -50,6 +50,19 @@ test "a cell is split off into a row of its own" {
   expect split_off(before, Place { entry: 2, cell: 0 }) fails :not_shared
 }
 
+test "a mark for double width stays with its row, and a cell that's split off keeps it" {
+  marked = sketched(["2x a b", "c d"])
+  (changed, expected): (Changed, List<Text>) = each(
+    (move(marked, Place { entry: 0 }, :down), ["c d", ">2x a b"]),
+    (move(marked, Place { entry: 0, cell: 0 }, :right), ["2x b *a", "c d"]),
+    (move(marked, Place { entry: 0, cell: 0 }, :down), ["2x b", "*a c d"]),
+    (move(marked, Place { entry: 1, cell: 0 }, :up), ["2x a b *c", "d"]),
+    (split_off(marked, Place { entry: 0, cell: 1 }), ["2x a", ">2x b", "c d"]),
+  )
+
+  expect sketch_of(changed.outline, changed.selected) == expected
+}
+
 test "the selection follows what's moved" (
   seeds: List<(u8, Seed)>,
   at: u8,

@@ -7,7 +7,10 @@ import ./sale { Condition, Sample }
 pub data Cell { text: Text = "", field: Field? = none }
 
 pub type Cells = List<Cell> where it.size > 0, "a row needs at least one cell"
-pub data Row { align: Align, cells: Cells }
+
+// `is_double` marks the row for printing at double width.
+pub data Row { align: Align, cells: Cells, is_double: Bool = false }
+
 pub type Part = row(Row) | block(Condition) | divider | blank
 
 // A block holds the entries after it that are deeper than it is.
@@ -39,6 +42,8 @@ pub fn Entry.cells(self) -> [Cell] {
   if @part is :row(row) { row.cells } else { [] }
 }
 
+pub fn Entry.is_double(self) -> Bool { @part is :row(row) and row.is_double }
+
 pub fn Outline.has(self, place: Place) -> Bool {
   entry = @entries.get(place.entry) else return false
   if place.cell is some(cell) { cell < entry.cells().size } else { true }
@@ -65,11 +70,7 @@ pub fn deepened(entries: [Entry], levels: Int) -> List<Entry> {
 pub fn with_cells(entries: [Entry], at: Size, take cells: List<Cell>) -> List<Entry> {
   :row(row) = entries[at].part else panic("only a row has cells")
   var changed = copy entries
-  if cells.is_empty() {
-    changed.remove(at)
-  } else {
-    changed[at].part = :row(Row { align: row.align, cells })
-  }
+  if cells.is_empty() { changed.remove(at) } else { changed[at].part = :row(Row { ..row, cells }) }
 
   changed
 }

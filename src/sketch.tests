@@ -2,6 +2,7 @@
 // by two spaces for each block around it:
 //
 //     date time     a row, where a word that isn't a field's name is a fixed text
+//     2x total      a row that's marked for double width
 //     ?refund       a block
 //     -             a divider
 //     _             a blank line
@@ -32,11 +33,11 @@ fn part_of(text: Str) -> Part {
     return :block(Condition.from_name(name) else panic("there's no such condition"))
   }
 
-  cells = text.words().map(word => {
+  cells = text.trim_prefix("2x ").words().map(word => {
     if Field.from_name(word) is some(field) { Cell.of(field) } else { Cell { text: word } }
   })
 
-  :row(Row { align: :spread, cells })
+  :row(Row { align: :spread, cells, is_double: text.starts_with("2x ") })
 }
 
 // Draws an outline, with a > before the selected entry or a * before the selected cell.
@@ -56,18 +57,25 @@ pub fn sketch_of(outline: Outline, selected: Place) -> List<Text> {
         .join(" ")
     }
 
-    lines.push("  ".repeat(entry.depth) + mark(selected == Place { entry: at }, ">") + text)
+    marks = mark(selected == Place { entry: at }, ">") + mark(entry.is_double(), "2x ")
+    lines.push("  ".repeat(entry.depth) + marks + text)
   }
 
   lines
 }
 
-fn mark(is_selected: Bool, sign: Str) -> Text {
-  if is_selected { sign } else { "" }
+fn mark(is_shown: Bool, sign: Str) -> Text {
+  if is_shown { sign } else { "" }
 }
 
 // An entry to generate. A row's first cell is apart from the others, so that it always has one.
-pub type Seed = row(Align, Cell, List<Cell>) | field(Field) | block(Condition) | divider | blank
+pub type Seed =
+  | row(Align, Cell, List<Cell>)
+  | double(Align, Cell, List<Cell>)
+  | field(Field)
+  | block(Condition)
+  | divider
+  | blank
 
 // Makes an outline from generated depths and entries, by lifting any that are too deep.
 pub fn nested(seeds: [(u8, Seed)]) -> Outline {
@@ -76,6 +84,7 @@ pub fn nested(seeds: [(u8, Seed)]) -> Outline {
     depth = min(Int(wanted), deepest)
     part: Part = match seed {
       :row(align, first, others) => :row(Row { align, cells: [first] + others })
+      :double(align, first, others) => :row(Row { align, cells: [first] + others, is_double: true })
       :field(field) => part_of(field.name)
       :block(condition) => :block(condition)
       :divider => :divider

@@ -6,6 +6,12 @@ test "a template reads back as it was saved" (seeds: List<(u8, Seed)>, only: Sal
   expect from_json(saved.to_json()) == saved
 }
 
+test "a template from before there was double width opens with no marks" {
+  source = json.encode(starter.first_template).replace(`,"is_double":false`, "")
+  expect not source.contains("double") and from_json(source) == starter.first_template
+  expect not starter.first_outline.entries.any(entry => entry.is_double())
+}
+
 // Returns why the starter's template is refused after this edit by hand.
 fn refusal(old_text: Str, new_text: Str) -> Text {
   _ = from_json(json.encode(starter.first_template).replace(old_text, new_text)) catch e {

@@ -39,7 +39,8 @@ entries *= 3000 // len(entries)
 
 # These are a hundred nested blocks, and a word that's thousands of lines long.
 entries += [{"depth": depth, "part": {"block": "credit"}} for depth in range(100)]
-entries += [{"depth": 100, "part": {"row": {"align": "left", "cells": [{"text": "x" * 100_000}]}}}]
+long_row = {"align": "left", "cells": [{"text": "x" * 100_000}], "is_double": False}
+entries += [{"depth": 100, "part": {"row": long_row}}]
 template["sales"][0]["total"] = -9_999_999_999.99
 with open("till.json", "w") as file:
     json.dump(template, file)
