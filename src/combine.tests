@@ -32,6 +32,11 @@ test "a marked row is combined only with another, and they make a marked one" {
   expect combined(sketched(["2x b", "2x c"]), 0) == sketched(["2x b c"])
 }
 
+test "marked rows are offered only if they fit at double width" {
+  expect offered(["2x time", "2x total"], 52) == [0]
+  expect offered(["2x time", "2x total"], 51).is_empty()
+}
+
 test "rows that are never printed together save nothing" {
   expect offered(["tip", "original_receipt"], 80).is_empty()
   expect offered(["?refund", "  ?credit", "    a", "    b"], 80).is_empty()

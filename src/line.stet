@@ -1,6 +1,6 @@
 // Wraps a row's words into lines, and aligns each line on the paper.
 import ./field { Field }
-import ./words { Width, columns, is_word, words_in }
+import ./words { Room, Width, columns, is_word, room_on, words_in }
 
 part proofs/line
 
@@ -32,7 +32,13 @@ pub type Align = left | center | right | spread
 // A word, and the number of spaces before it.
 pub data Span { gap: Size, word: Word }
 
-pub data Line { spans: List<Span> }
+// At double width, the printer stretches each character and each space to twice its columns.
+pub data Line { spans: List<Span>, is_double: Bool = false }
+
+// The columns of paper that the line takes.
+pub spec fn printed_width(line: Line) -> Int {
+  if line.is_double { 2 * width_of(line.spans) } else { width_of(line.spans) }
+}
 
 pub spec fn width_of(spans: [Span]) -> Int {
   spans.sum(span => span.gap + columns(span.word.chars))
@@ -67,7 +73,7 @@ pub fn Span.chars(self) -> List<Char> {
   List.filled(@gap, ' ') + @word.chars
 }
 
-// Returns what the printer is sent for this line.
+// Returns the characters that the printer is sent for this line.
 pub fn Line.chars(self) -> List<Char> {
   claim result == text_of(@spans)
   claim result.size <= columns(result) == width_of(@spans)
@@ -75,10 +81,12 @@ pub fn Line.chars(self) -> List<Char> {
   @spans.flat_map(span => span.chars())
 }
 
-pub fn lay_out(words: [Word], align: Align, width: Width) -> List<Line> {
-  proved require every word in words { is_word(word.chars) and columns(word.chars) <= width }
+pub fn lay_out(words: [Word], align: Align, width: Width, is_double: Bool = false) -> List<Line> {
+  proved require every word in words {
+    is_word(word.chars) and columns(word.chars) <= room_on(width, is_double)
+  }
 
-  claim every line in result { width_of(line.spans) <= width }
+  claim every line in result { printed_width(line) <= width and line.is_double == is_double }
   claim words_of(result) == words
 
   // In the text too, no word is lost, moved, split or run into its neighbor.
@@ -88,27 +96,27 @@ pub fn lay_out(words: [Word], align: Align, width: Width) -> List<Line> {
   while done < words.size {
     invariant reading_of(lines) == chars_of(words[..done])
 
-    var (spans, spare) = first_line(words[done..], width)
+    var (spans, spare) = first_line(words[done..], room_on(width, is_double))
     done += spans.size
     justify(edit spans, spare, align)
     proof spans_read_back(spans)
-    lines.push(Line { spans })
+    lines.push(Line { spans, is_double })
   }
 
   lines
 }
 
 // Returns as many of the words as belong on one line, and the number of columns that they leave.
-fn first_line(words: [Word], width: Width) -> (List<Span>, Size) {
-  proved require words.size > 0 and columns(words[0].chars) <= width
+fn first_line(words: [Word], room: Room) -> (List<Span>, Size) {
+  proved require words.size > 0 and columns(words[0].chars) <= room
 
   claim 0 < result.0.size <= words.size
   claim result.0.map(span => span.word) == words[..result.0.size]
-  claim width_of(result.0) + result.1 == width
+  claim width_of(result.0) + result.1 == room
   claim is_spaced(result.0)
 
   var spans: List<Span> = [Span { gap: 0, word: words[0] }]
-  var spare = width - columns(words[0].chars)
+  var spare = room - columns(words[0].chars)
   for at in 1..words.size {
     word = words[at]
     needed = word.starts.gap + columns(word.chars)

@@ -33,6 +33,11 @@ test "wrapped lines count" {
   expect millimeters(["date time terminal"], 1, 1, width: 24) == 45_000
 }
 
+test "a line at double width is no taller, but it holds less" {
+  expect millimeters(["2x total"], 7, 3) == 37_500
+  expect millimeters(["2x date time"], 7, 3) == 45_000
+}
+
 test "the estimate is what printing a thousand sales would use" {
   var micrometers = 0
   for each in starter.sales {

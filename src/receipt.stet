@@ -1,10 +1,10 @@
 // Prints an outline for one sample, on paper of one width.
 import ./field { Field, Value }
-import ./line { Line, Span, Word, chars_of, reading_of, text_of, width_of, words_of }
+import ./line { Line, Span, Word, chars_of, printed_width, reading_of, text_of, words_of }
 import ./money { Amount }
 import ./outline { Cell, Entry, Outline, Row, is_hider }
 import ./sale { Sample }
-import ./words { Width, columns, is_word, printed_words, words_in }
+import ./words { Room, Width, columns, is_word, printed_words, room_on, words_in }
 
 part proofs/receipt
 
@@ -18,7 +18,7 @@ pub fn print(outline: Outline, sample: Sample, width: Width) -> Receipt {
 
   // No line is wider than the paper.
   claim every lines in result.printed {
-    every line in lines { width_of(line.spans) <= width }
+    every line in lines { printed_width(line) <= width }
   }
 
   // No amount is cut or split.
@@ -37,7 +37,7 @@ pub fn print(outline: Outline, sample: Sample, width: Width) -> Receipt {
   // The text of a printed row has the words of its cells, in order, and nothing else.
   claim every at, entry in outline.entries {
     if entry.part is :row(row) and is_hider(outline.entries, sample, at, none) {
-      reading_of(result.printed[at]) == wording_of(row.cells, sample, width)
+      reading_of(result.printed[at]) == wording_of(row.cells, sample, room_for(row, sample, width))
     }
   }
 
@@ -71,16 +71,16 @@ pub fn print(outline: Outline, sample: Sample, width: Width) -> Receipt {
 }
 
 // The words that these cells have to print. An amount is one word, whatever the width.
-pub spec fn wording_of(cells: [Cell], sample: Sample, width: Width) -> [List<Char>] {
-  cells.flat_map(cell => cell_wording(cell, sample, width))
+pub spec fn wording_of(cells: [Cell], sample: Sample, room: Room) -> [List<Char>] {
+  cells.flat_map(cell => cell_wording(cell, sample, room))
 }
 
-spec fn cell_wording(cell: Cell, sample: Sample, width: Width) -> [List<Char>] {
-  label = printed_words(chars_in(cell.text), width)
+spec fn cell_wording(cell: Cell, sample: Sample, room: Room) -> [List<Char>] {
+  label = printed_words(chars_in(cell.text), room)
   field = cell.field else return label
   match field.value_in(sample) {
     :amount(amount) => label + [money.spelled(amount)]
-    :text(text) if words.can_be_seen(chars_in(text)) => label + printed_words(chars_in(text), width)
+    :text(text) if words.can_be_seen(chars_in(text)) => label + printed_words(chars_in(text), room)
     :text(_) | :absent => []
   }
 }
@@ -129,7 +129,7 @@ pub spec fn has_value(field: Field, sample: Sample) -> Bool {
 }
 
 fn print_entry(entry: Entry, sample: Sample, width: Width) -> List<Line> {
-  claim every line in result { width_of(line.spans) <= width }
+  claim every line in result { printed_width(line) <= width }
   claim has_whole_amounts(words_of(result), sample)
   claim has_every_amount(words_of(result), entry.cells(), sample)
   claim shows_every_amount(result, entry.cells(), sample)
@@ -146,44 +146,66 @@ fn print_entry(entry: Entry, sample: Sample, width: Width) -> List<Line> {
 }
 
 pub fn print_row(row: Row, sample: Sample, width: Width) -> List<Line> {
-  claim every line in result { width_of(line.spans) <= width }
+  claim every line in result { printed_width(line) <= width }
   claim has_whole_amounts(words_of(result), sample)
   claim has_every_amount(words_of(result), row.cells, sample)
-  claim reading_of(result) == wording_of(row.cells, sample, width)
+  claim reading_of(result) == wording_of(row.cells, sample, room_for(row, sample, width))
   claim shows_every_amount(result, row.cells, sample) by {
-    amounts_are_read(result, row.cells, sample, width)
+    amounts_are_read(result, row.cells, sample, room_for(row, sample, width))
   }
 
   claim shows_just_its_fields(words_of(result), row.cells, sample)
 
+  // It's at double width just if it's marked and that leaves room for its amounts.
+  claim every line in result { line.is_double == prints_double(row, sample, width) }
+
+  is_double = prints_double(row, sample, width)
+  room = room_on(width, is_double)
   var all = List<Word>()
   for at, cell in row.cells {
     // The words so far are just those of the cells so far.
-    invariant chars_of(all) == wording_of(row.cells[..at], sample, width)
+    invariant chars_of(all) == wording_of(row.cells[..at], sample, room)
     invariant shows_just_its_fields(all, row.cells[..at], sample)
 
-    all.append(cell_words(cell, at, sample, width))
+    all.append(cell_words(cell, at, sample, room))
   }
 
-  line.lay_out(all, row.align, width)
+  line.lay_out(all, row.align, width, is_double)
+}
+
+// The characters that fit on each line of the row.
+spec fn room_for(row: Row, sample: Sample, width: Width) -> Room {
+  room_on(width, prints_double(row, sample, width))
+}
+
+// An amount is never cut or split, so a mark gives way to one that's wider than half the paper.
+fn prints_double(row: Row, sample: Sample, width: Width) -> Bool {
+  row.is_double and row.cells.all(cell => amounts_fit(cell, sample, room_on(width, true)))
+}
+
+fn amounts_fit(cell: Cell, sample: Sample, room: Room) -> Bool {
+  some(:amount(amount)) = cell.field?.value_in(sample) else return true
+  money.written(amount).size <= room
 }
 
 // A field that has no value in the sample, or none that can be seen, prints nothing, not even its
 // label.
-fn cell_words(cell: Cell, at: Size, sample: Sample, width: Width) -> List<Word> {
-  claim every word in result { is_word(word.chars) and columns(word.chars) <= width }
+fn cell_words(cell: Cell, at: Size, sample: Sample, room: Room) -> List<Word> {
+  proved require room >= money.widest_amount or amounts_fit(cell, sample, room)
+
+  claim every word in result { is_word(word.chars) and columns(word.chars) <= room }
   claim has_whole_amounts(result, sample)
   claim has_every_amount(result, [cell], sample)
-  claim chars_of(result) == cell_wording(cell, sample, width)
+  claim chars_of(result) == cell_wording(cell, sample, room)
   claim shows_just_its_fields(result, [cell], sample)
 
-  label = text_words(cell.text.char_list(), at, none, false, width)
+  label = text_words(cell.text.char_list(), at, none, false, room)
   field = cell.field else return label
   is_labeled = not label.is_empty()
   value: List<Word> = match field.value_in(sample) {
     :text(text) => {
       chars = text.char_list()
-      if words.can_be_seen(chars) { text_words(chars, at, field, is_labeled, width) } else { [] }
+      if words.can_be_seen(chars) { text_words(chars, at, field, is_labeled, room) } else { [] }
     }
     :amount(amount) => [
       Word {
@@ -205,16 +227,16 @@ fn text_words(
   cell: Size,
   field: Field?,
   follows_label: Bool,
-  width: Width,
+  room: Room,
 ) -> List<Word> {
   claim every word in result {
-    is_word(word.chars) and columns(word.chars) <= width and word.field == field
+    is_word(word.chars) and columns(word.chars) <= room and word.field == field
   }
 
-  claim chars_of(result) == printed_words(text, width)
+  claim chars_of(result) == printed_words(text, room)
   claim result.any(word => words.can_be_seen(word.chars)) == words.can_be_seen(text)
 
-  parts = words.split(text, width)
+  parts = words.split(text, room)
   List.filled_by(parts.size, at => Word {
     chars: parts[at],
     starts: if at > 0 { :nothing } else if follows_label { :value } else { :cell },

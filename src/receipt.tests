@@ -53,9 +53,51 @@ test "the widest amount fits whole on the narrowest paper" {
 }
 
 test "no line is too wide" (seeds: List<(u8, Seed)>, sample: Sample, width: Width) {
-  for text in text_lines(nested(seeds), sample, width) {
-    expect text.char_count() <= width and unicode.display_width(text) <= width
+  for printed in print(nested(seeds), sample, width).printed.flatten() {
+    text = Text.from_chars(printed.chars())
+    stretch = if printed.is_double { 2 } else { 1 }
+    expect stretch * text.char_count() <= width and stretch * unicode.display_width(text) <= width
   }
+}
+
+// Returns the text of each line, with 2x before one that's at double width.
+fn marked_lines(lines: [Str], sample: Sample, width: Width) -> List<Text> {
+  print(sketched(lines), sample, width).printed.flatten().map(each => {
+    (if each.is_double { "2x " } else { "" }) + Text.from_chars(each.chars())
+  })
+}
+
+test "a marked row has half the room, rounded down" {
+  expect marked_lines(["2x total", "time"], samples[0], each(32, 33))
+    == ["2x TOTAL      $4.75", "08:15"]
+  expect marked_lines(["2x approval_code"], samples[0], 18) == ["2x Auth", "2x    A81C07"]
+  expect marked_lines(["2x ご来店ありがとう"], samples[0], 19) == ["2x ご来店あ", "2x りがとう"]
+}
+
+type WideEnoughToHalve = Int where 36 <= it <= 80
+
+test "a marked row is filled and aligned as on paper half as wide" (
+  row: Row,
+  sale: u8,
+  width: WideEnoughToHalve,
+) {
+  sample = samples[sale % samples.size]
+  halved = print_row(Row { ..row, is_double: false }, sample, width / 2)
+  expect print_row(Row { ..row, is_double: true }, sample, width)
+    == halved.map(each => Line { ..each, is_double: true })
+}
+
+test "a marked row prints at normal width just where an amount wouldn't fit" {
+  large = sample_named("Large sale, customer copy")
+  expect marked_lines(["2x total"], large, 26) == ["2x TOTAL", "2x $1,249,992.00"]
+  expect marked_lines(["2x total", "2x time"], large, 25)
+    == ["TOTAL       $1,249,992.00", "2x 11:30"]
+  expect marked_lines(["2x total"], samples[0], 25) == ["2x TOTAL  $4.75"]
+
+  largest = Sample { ..samples[0], sale: Sale { ..samples[0].sale, total: -9_999_999_999.99 } }
+  expect marked_lines(["2x total"], largest, 18) == ["TOTAL", "-$9,999,999,999.99"]
+  expect marked_lines(["2x total"], largest, 35) == ["TOTAL            -$9,999,999,999.99"]
+  expect marked_lines(["2x total"], largest, 36) == ["2x TOTAL", "2x -$9,999,999,999.99"]
 }
 
 // This works from the printed text alone.

@@ -10,6 +10,13 @@ pub const widest = 80
 // A paper's width, in characters.
 pub type Width = Int where narrowest <= it <= widest
 
+// The characters that fit on a line, which at double width are half as many.
+pub type Room = Int where narrowest / 2 <= it <= widest
+
+pub fn room_on(width: Width, is_double: Bool) -> Room {
+  if is_double { width / 2 } else { width }
+}
+
 // A printer gives an East Asian character two cells. An accent that's a character of its own counts
 // too, so that a line fits however its printer counts.
 fn char_columns(char: Char) -> Int {
@@ -107,59 +114,59 @@ fn break_point(part: [Char], next: Char) -> Size {
   part.size
 }
 
-// The parts that a word is printed in. Each ends at the last good break before the paper's edge.
-pub spec fn broken(word: [Char], width: Width) -> [List<Char>] {
+// The parts that a word is printed in. Each ends at the last good break before the line's end.
+pub spec fn broken(word: [Char], room: Room) -> [List<Char>] {
   claim joined(result) == word
-  claim if word.size > 0 and columns_of(word) <= width { result == [word] }
+  claim if word.size > 0 and columns_of(word) <= room { result == [word] }
   claim every part in result { part.size > 0 }
 
-  // What clings together is parted only if it's wider than the paper by itself.
-  claim every at in 1..result.size { is_fair_break(result[at - 1], result[at][0], width) }
+  // What clings together is parted only if it's wider than the line by itself.
+  claim every at in 1..result.size { is_fair_break(result[at - 1], result[at][0], room) }
 
   last = word.last() else return []
-  continued(broken(word[..word.size - 1], width), last, width)
+  continued(broken(word[..word.size - 1], room), last, room)
 }
 
-spec fn is_fair_break(part: [Char], next: Char, width: Width) -> Bool {
+spec fn is_fair_break(part: [Char], next: Char, room: Room) -> Bool {
   if part.last() is some(last) and clings(last, next) {
-    is_unbreakable(part + [next]) and columns_of(part + [next]) > width
+    is_unbreakable(part + [next]) and columns_of(part + [next]) > room
   } else {
     true
   }
 }
 
 // Adds a character to the last part if it has room, and otherwise starts a new part.
-spec fn continued(parts: [List<Char>], char: Char, width: Width) -> [List<Char>] {
+spec fn continued(parts: [List<Char>], char: Char, room: Room) -> [List<Char>] {
   part = parts.last() else return [[char]]
   earlier = parts[..parts.size - 1]
-  if columns_of(part + [char]) <= width { return earlier + [part + [char]] }
+  if columns_of(part + [char]) <= room { return earlier + [part + [char]] }
 
   kept = kept_of(part, char)
   earlier + [part[..kept], part[kept..] + [char]]
 }
 
-pub spec fn printed_words(text: [Char], width: Width) -> [List<Char>] {
-  words_in(text).flat_map(word => broken(word, width))
+pub spec fn printed_words(text: [Char], room: Room) -> [List<Char>] {
+  words_in(text).flat_map(word => broken(word, room))
 }
 
-// Returns the words of the text. One that's wider than the paper comes in several parts.
-pub fn split(text: [Char], width: Width) -> List<List<Char>> {
-  claim every word in result { 0 < columns(word) <= width }
+// Returns the words of the text. One that's wider than the line comes in several parts.
+pub fn split(text: [Char], room: Room) -> List<List<Char>> {
+  claim every word in result { 0 < columns(word) <= room }
   claim every word in result { is_word(word) }
-  claim result == printed_words(text, width)
+  claim result == printed_words(text, room)
   claim result.any(word => can_be_seen(word)) == can_be_seen(text)
   claim joined(result) == text.filter(char => not is_separator(char))
 
   var words = List<List<Char>>(), word = List<Char>()
   for at, char in text {
     invariant joined(words) + word == text[..at].filter(each => not is_separator(each))
-    invariant columns(word) <= width
-    invariant every done in words { 0 < columns(done) <= width }
+    invariant columns(word) <= room
+    invariant every done in words { 0 < columns(done) <= room }
     invariant word.is_empty() == (at == 0 or is_separator(text[at - 1]))
-    invariant printed_words(text[..at], width)
+    invariant printed_words(text[..at], room)
       == if word.is_empty() { words } else { words + [word] }
 
-    proof printed_words_step(text[..at], char, width)
+    proof printed_words_step(text[..at], char, room)
     prove text[..at + 1] == text[..at] + [char]
 
     if is_separator(char) {
@@ -167,7 +174,7 @@ pub fn split(text: [Char], width: Width) -> List<List<Char>> {
       continue
     }
 
-    if columns(word) + char_columns(char) > width {
+    if columns(word) + char_columns(char) > room {
       carried = word.split_off(break_point(word, char))
       words.push(replace(edit word, carried))
     }
