@@ -183,9 +183,16 @@ fn prints_double(row: Row, sample: Sample, width: Width) -> Bool {
   row.is_double and row.cells.all(cell => amounts_fit(cell, sample, room_on(width, true)))
 }
 
+// A price that's typed in a label or a text is an amount too, if it's printed.
 fn amounts_fit(cell: Cell, sample: Sample, room: Room) -> Bool {
-  some(:amount(amount)) = cell.field?.value_in(sample) else return true
-  money.written(amount).size <= room
+  label_fits = not words.has_price_wider_than(cell.text.char_list(), room)
+  field = cell.field else return label_fits
+  match field.value_in(sample) {
+    :amount(amount) => label_fits and money.written(amount).size <= room
+    :text(text) if words.can_be_seen(text.char_list()) =>
+      label_fits and not words.has_price_wider_than(text.char_list(), room)
+    :text(_) | :absent => true
+  }
 }
 
 // A field that has no value in the sample, or none that can be seen, prints nothing, not even its

@@ -82,9 +82,18 @@ test "a marked row is filled and aligned as on paper half as wide" (
   width: WideEnoughToHalve,
 ) {
   sample = samples[sale % samples.size]
-  halved = print_row(Row { ..row, is_double: false }, sample, width / 2)
-  expect print_row(Row { ..row, is_double: true }, sample, width)
-    == halved.map(each => Line { ..each, is_double: true })
+  (plain, marked) = (Row { ..row, is_double: false }, Row { ..row, is_double: true })
+  has_wide_price = row.cells.any(cell => {
+    words.has_price_wider_than(cell.text.char_list(), width / 2)
+      and not cell_words(cell, 0, sample, width).is_empty()
+  })
+
+  expect print_row(marked, sample, width)
+    == if has_wide_price {
+      print_row(plain, sample, width)
+    } else {
+      print_row(plain, sample, width / 2).map(each => Line { ..each, is_double: true })
+    }
 }
 
 test "a marked row prints at normal width just where an amount wouldn't fit" {
@@ -98,6 +107,32 @@ test "a marked row prints at normal width just where an amount wouldn't fit" {
   expect marked_lines(["2x total"], largest, 18) == ["TOTAL", "-$9,999,999,999.99"]
   expect marked_lines(["2x total"], largest, 35) == ["TOTAL            -$9,999,999,999.99"]
   expect marked_lines(["2x total"], largest, 36) == ["2x TOTAL", "2x -$9,999,999,999.99"]
+}
+
+test "a typed price is whole on a marked row, which gives way only if it has to" (
+  amount: Amount,
+  width: Width,
+) {
+  price = Text.from_chars(money.written(amount))
+  text = each("", "Fee ", "x", "SURCHARGE......", "店店店") + price + each("", ".", "です")
+  sample = Sample { ..samples[0], sale: Sale { ..samples[0].sale, address: text } }
+  cell = each(
+    Cell { text },
+    Cell { text, field: :total },
+    Cell { text, field: :time },
+    Cell.of(:address),
+  )
+  lines = print_row(Row { align: :left, cells: [cell], is_double: true }, sample, width)
+  expect lines.any(each => Text.from_chars(each.chars()).contains(price))
+  expect lines.all(each => each.is_double == (2 * price.size <= width))
+}
+
+test "a mark doesn't give way to a long number, or to a price that isn't printed" {
+  expect marked_lines(["2x 1234567890"], samples[0], 18) == ["2x 123456789", "2x 0"]
+
+  unprinted = Cell { text: "$1,000,000.00", field: each(:tip, :cardholder) }
+  row = Row { align: :left, cells: [unprinted, Cell.of(:time)], is_double: true }
+  expect print_row(row, samples[0], 18).map(each => each.is_double) == [true]
 }
 
 // This works from the printed text alone.

@@ -79,6 +79,26 @@ fn clings(before: Char, after: Char) -> Bool {
   }
 }
 
+// Whether a price that's typed in the text would have to be broken, on lines with that room.
+pub fn has_price_wider_than(text: [Char], room: Room) -> Bool {
+  var start = 0
+  for end in 1..=text.size {
+    if end < text.size and clings(text[end - 1], text[end]) { continue }
+    if price_columns(text[start..end]) > room { return true }
+    start = end
+  }
+
+  false
+}
+
+// The width of the price in these characters, which cling together, or else 0. A price is a number
+// with a $ or two decimals, and a full stop after it isn't part of it.
+fn price_columns(run: [Char]) -> Int {
+  last = run.find_last_where(char => char is '0'..='9') else return 0
+  is_price = run.has('$') or run.get(last - 2) is some('.' | ',')
+  if is_price { columns(run[..last + 1]) } else { 0 }
+}
+
 // Whether there's no good place to break these.
 spec fn is_unbreakable(chars: [Char]) -> Bool {
   every at in 1..chars.size { clings(chars[at - 1], chars[at]) }
