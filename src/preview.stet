@@ -129,7 +129,7 @@ fn draw_line(edit frame: Frame, row: Int, line: Line, width: Width, selected: Pl
     if selected is none { "│" } else { ">" },
     if selected is none { edge_style } else { selected_style },
   )
-  frame.put(1, row, unicode.pad_end(Text.from_chars(line.chars()), width), style)
+  frame.put(1, row, unicode.pad_end(drawn_on(line, line.chars()), width), style)
   frame.put(width + 1, row, "│", edge_style)
 
   // The selected cell's words are drawn again, in their own style.
@@ -137,9 +137,24 @@ fn draw_line(edit frame: Frame, row: Int, line: Line, width: Width, selected: Pl
   var column = 1
   for span in line.spans {
     if span.word.cell == cell {
-      frame.put(column + span.gap, row, Text.from_chars(span.word.chars), selected_style)
+      indent = if line.is_double { 2 * span.gap } else { span.gap }
+      frame.put(column + indent, row, drawn_on(line, span.word.chars), selected_style)
     }
 
-    column += tui.display_width(Text.from_chars(span.chars()))
+    column += tui.display_width(drawn_on(line, span.chars()))
   }
+}
+
+// A terminal can't stretch a character, so at double width each is followed by as many blanks as it
+// takes. An accent stays on its letter.
+fn drawn_on(line: Line, chars: [Char]) -> Text {
+  text = Text.from_chars(chars)
+  if not line.is_double { return text }
+
+  // It goes word by word, or an accent that begins a word would join the space before it.
+  text.split(' ').map(word => spaced_out(word)).join("  ")
+}
+
+fn spaced_out(word: Str) -> Text {
+  unicode.graphemes(word).map(each => "{each}{" ".repeat(tui.display_width(each))}").join("")
 }

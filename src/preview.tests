@@ -57,13 +57,28 @@ fn as_drawn(chars: [Char], width: Width) -> Text {
   drawn
 }
 
+// At double width, each space and each character that a person sees takes twice its usual columns.
+fn as_drawn_on(line: Line, chars: [Char], width: Width) -> Text {
+  if not line.is_double { return as_drawn(chars, width) }
+
+  var stretched = ""
+  for run in chars.chunks_by(char => char == ' ') {
+    for seen in unicode.graphemes(Text.from_chars(run)) {
+      stretched += unicode.pad_end(seen, 2 * unicode.display_width(seen))
+    }
+  }
+
+  expect tui.display_width(stretched) <= width
+  as_drawn(stretched.char_list(), width)
+}
+
 // Returns the whole receipt as it should look.
 fn expected_strips(state: App, sample: Sample, width: Width) -> List<Strip> {
   var strips = List<Strip>()
   for entry, lines in receipt.print(state.template.outline, sample, width).printed {
     is_selected = entry == state.selected.entry
     for each in lines {
-      text = as_drawn(each.chars(), width)
+      text = as_drawn_on(each, each.chars(), width)
       lit: Text = if not is_selected {
         ""
       } else if state.selected.cell is none {
@@ -71,7 +86,7 @@ fn expected_strips(state: App, sample: Sample, width: Width) -> List<Strip> {
       } else {
         each.spans
           .filter(span => span.word.cell == state.selected.cell)
-          .map(span => as_drawn(span.word.chars, width))
+          .map(span => as_drawn_on(each, span.word.chars, width))
           .join("")
       }
 
@@ -194,9 +209,13 @@ const awkward: List<Text> = [
 test "awkward text doesn't shift or cover its neighbors when a cell is drawn again" {
   text = each(awkward)
   cells = [Cell { text }, Cell { text, field: :total }, Cell { text: "{text} {text}" }]
-  outline = nested([(u8(0), Seed.row(each(Align.all), Cell.of(:time), cells))])
+  (align, time) = (each(Align.all), Cell.of(:time))
+
+  // At double width, the row takes more lines.
+  (seed, rows) = each((Seed.row(align, time, cells), 24), (Seed.double(align, time, cells), 40))
+  outline = nested([(u8(0), seed)])
   state = App.new(Template { ..starter.first_template, outline, width: each(18, 41) })
-  expect check_every_selection(state, 80, 24) == 0
+  expect check_every_selection(state, 80, rows) == 0
 }
 
 type Columns = Int where 20 <= it <= 200
@@ -224,6 +243,18 @@ fn screen_after(edit state: App, keys: Str, size: (Int, Int)) -> Frame {
   var session = ui.Session.new(size)
   session.send_keys(keys)
   session.render((edit provider) => with ui.View = edit provider { view.show(edit state) })
+}
+
+test "a line at double width is spaced out, and an odd column stays blank" {
+  (text, expected) = each(
+    ("ab c", "          a b   c  "),
+    ("ご来店x", "    ご  来  店  x  "),
+    ("e\u{301}a", "            e\u{301} a    "),
+  )
+
+  outline = nested([(u8(0), Seed.double(:right, Cell { text }, []))])
+  var state = App.new(Template { ..starter.first_template, outline, width: 19 })
+  expect receipts_on(screen_after(edit state, "", (80, 24)))[0][0].text == expected
 }
 
 test "a dialog doesn't leave the end of an amount showing" {
