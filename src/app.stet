@@ -207,6 +207,11 @@ pub fn App.realign(edit self) {
   @apply(edits.realign(@template.outline, @selected))
 }
 
+pub fn App.toggle_double(edit self) {
+  if @selected_part() is not some(:row(_)) { return @notice.add("Select a row first.") }
+  @apply(edits.toggle_double(@template.outline, @selected))
+}
+
 pub fn App.begin_editing(edit self) {
   match @selected_part() {
     some(:row(_)) => @open(:edit_text, typed: @selected_cell().text)

@@ -19,6 +19,7 @@ pub table Command | key: Char | help: Str {
   dissolve_block  | 'B'       | "remove block, keep contents"
   change          | 'e'       | "edit text or condition (Enter)"
   realign         | 'a'       | "change the row's alignment"
+  toggle_double   | 'd'       | "double width, on or off"
   remove          | 'x'       | "delete (Delete)"
   undo            | 'u'       | "undo"
   redo            | 'U'       | "redo"
@@ -72,6 +73,7 @@ fn perform(edit state: App, command: Command) {
     :dissolve_block => state.dissolve_block()
     :change => state.begin_editing()
     :realign => state.realign()
+    :toggle_double => state.toggle_double()
     :remove => state.remove()
     :undo => state.undo()
     :redo => state.redo()

@@ -43,6 +43,7 @@ fn show_entry(state: App, at: Size, is_hidden: Bool) {
       :row(row) => {
         ui.styled_text(cell_runs(row.cells, selected_cell, state.review.flags), width: :fill)
         if state.is_offered(at) { ui.label(" ↓", style: offer_style) }
+        if row.is_double { ui.label(" 2x", style: muted) }
         ui.label(" {row.align}", style: muted)
       }
     }

@@ -30,6 +30,22 @@ fn with_saved_template(scene: fn()) {
   scenarios.run(main.main, autostart: false, files: [("till.json", saved.bytes)], scene)
 }
 
+test "a mark for double width is saved, and opened again" with scenarios {
+  with_saved_template(() => {
+    first = start_command("till.json", has_terminal: true)
+    press(first, "nnd", "19 lines")
+    marked = screen(first)
+    press(first, "s", "Saved.")
+    first.type_text("q")
+    expect first.wait_for_exit(5s) is not none
+
+    second = start_command("till.json", has_terminal: true)
+    press(second, "nn", "19 lines")
+    expect marked.contains("2x center") and marked.contains("L I G H T H O U S E")
+    expect screen(second).trim_end() == marked.trim_end().trim_suffix("unsaved").trim_end()
+  })
+}
+
 test "of two designers who save at once, one is asked before overwriting the other" with scenarios {
   with_saved_template(() => {
     wider = start_command("till.json", has_terminal: true)
