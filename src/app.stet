@@ -208,6 +208,13 @@ pub fn App.realign(edit self) {
 }
 
 pub fn App.toggle_double(edit self) {
+  spec before = old @template.value
+  claim if (old self).selected_part() is some(:row(_)) {
+    @has_only_made(edits.toggle_double(before.outline, old @selected), before)
+  } else {
+    @template.value == before
+  }
+
   if @selected_part() is not some(:row(_)) { return @notice.add("Select a row first.") }
   @apply(edits.toggle_double(@template.outline, @selected))
 }

@@ -2,7 +2,9 @@
 import ./line { Align }
 import ./moves { Changed }
 import ./outline { Cell, Entry, Outline, Part, Place, Row, deepened, end_of, with_cells }
-import ./sale { Condition }
+import ./receipt
+import ./sale { Condition, Sample }
+import ./words { Width }
 
 // A field is spread, so that its value lines up with the others at the right edge.
 pub fn row_of(take cell: Cell) -> Part {
@@ -99,8 +101,33 @@ pub fn realign(outline: Outline, place: Place) -> Changed {
 
 // Marks a row for double width, or takes its mark off.
 pub fn toggle_double(outline: Outline, place: Place) -> Changed {
+  claim result.selected == place
+  claim result.outline.entries[place.entry].is_double() != outline.entries[place.entry].is_double()
+
   :row(row) = outline.entries[place.entry].part else panic("only a row is marked")
   with_part(outline, place, :row(Row { ..row, is_double: not row.is_double }))
+}
+
+pub proof fn toggling_twice_changes_nothing(outline: Outline, place: Place) {
+  require outline.entries.get(place.entry)?.part is some(:row(_))
+
+  claim toggle_double(toggle_double(outline, place).outline, place).outline == outline
+}
+
+pub proof fn toggling_changes_no_other_lines(
+  outline: Outline,
+  place: Place,
+  sample: Sample,
+  width: Width,
+) {
+  require outline.entries.get(place.entry)?.part is some(:row(_))
+
+  claim if receipt.print(outline, sample, width) returns before
+      and receipt.print(toggle_double(outline, place).outline, sample, width) returns after {
+    after.printed.size == before.printed.size and every at in 0..before.printed.size {
+      at == place.entry or after.printed[at] == before.printed[at]
+    }
+  }
 }
 
 fn with_part(outline: Outline, place: Place, take part: Part) -> Changed {

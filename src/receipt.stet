@@ -62,6 +62,13 @@ pub fn print(outline: Outline, sample: Sample, width: Width) -> Receipt {
     }
   }
 
+  // So is a divider or a blank line.
+  claim every at, entry in outline.entries {
+    if is_hider(outline.entries, sample, at, none) {
+      result.printed[at] == print_entry(entry, sample, width)
+    }
+  }
+
   hiders = outline.hiders(sample)
   Receipt {
     printed: List.filled_by(hiders.size, at => {
@@ -180,7 +187,20 @@ spec fn room_for(row: Row, sample: Sample, width: Width) -> Room {
 
 // An amount is never cut or split, so a mark gives way to one that's wider than half the paper.
 fn prints_double(row: Row, sample: Sample, width: Width) -> Bool {
+  claim if result { row.is_double }
+  claim if row.is_double and not result {
+    any cell in row.cells { has_amount_wider_than(cell, sample, width / 2) }
+  }
+
   row.is_double and row.cells.all(cell => amounts_fit(cell, sample, room_on(width, true)))
+}
+
+spec fn has_amount_wider_than(cell: Cell, sample: Sample, room: Room) -> Bool {
+  words.has_price_wider_than(cell.text.char_list(), room) or match cell.field?.value_in(sample) {
+    some(:amount(amount)) => money.spelled(amount).size > room
+    some(:text(text)) => words.has_price_wider_than(text.char_list(), room)
+    some(:absent) | none => false
+  }
 }
 
 // A price that's typed in a label or a text is an amount too, if it's printed.
