@@ -94,6 +94,7 @@ pub fn lay_out(words: [Word], align: Align, width: Width, is_double: Bool = fals
 
   var lines = List<Line>(), done = 0
   while done < words.size {
+    // The lines so far read as just the words so far.
     invariant reading_of(lines) == chars_of(words[..done])
 
     var (spans, spare) = first_line(words[done..], room_on(width, is_double))

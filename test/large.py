@@ -50,6 +50,14 @@ saved = run(b"Jwv\x1b[Fsq")
 entries[0], entries[1] = entries[1], entries[0]
 assert saved == {**template, "width": 42}
 
+# A file with no word of marks, as older versions wrote, opens. Mark its long row for double width.
+with open("till.json", "w") as file:
+    file.write(json.dumps(template).replace(', "is_double": false', ""))
+
+saved = run(b"\x1b[Fdsq")
+long_row["is_double"] = True
+assert saved == template
+
 # There are 2,000 sales, and only signed refunds print their original receipt.
 sales = small["sales"] = [dict(sale) for sale in small["sales"] * 400]
 sales[-1]["address"] = "x" * 100_000
