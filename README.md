@@ -17,6 +17,7 @@ uses receipt.json. A wider window shows more receipts side by side.
 | Shift and an arrow, or `H` `J` `K` `L` | Move it. Right nests in the block above, and Left leaves a block. A cell moves along its row, or to the next row up or down. |
 | `f` `r` `b` | Add a field or a text to the row, add a row, or put the selection in a new block. |
 | `e` `a` `o` | Edit a label, text or condition, change the alignment, or give a cell its own row. |
+| `d` | Mark the row for double width, or take the mark off. |
 | `x` `B` `u` `U` | Delete, remove a block but keep its contents, undo, redo. |
 | `n` `N` `w` `+` `-` `v` | Choose the sample and the width, and whether to compare samples or widths. |
 | `p` | Preview the next part of a row that's taller than the window. |
@@ -26,6 +27,11 @@ uses receipt.json. A wider window shows more receipts side by side.
 
 To try it, select `[Total]` and press `L`. It slips into "If tipped", and is flagged as missing from
 eight samples. Press `u` to undo that, and then `c` and Enter to combine two rows and save some paper.
+
+A row that's marked `2x` prints at double width, so its lines hold half as much, and the preview spaces
+them out. On a receipt where one of its amounts would be wider than half the paper, it prints at normal
+width instead, since an amount is never split. To see that, mark `[Total]` and preview "Large sale" on
+paper of 24.
 
 The template is JSON, and holds the sample sales too. To preview your own merchants and amounts, press
 `S` and open a sale. Enter changes the selected line, and Esc goes back. Type an amount as `1299`,
@@ -50,21 +56,24 @@ These hold for any outline, sales and width. They don't rule out a panic. One wh
 undoes the key that caused it.
 
 **Receipts**
-- No line's text is wider than the paper.
+- No line's text is wider than the paper, with a line at double width counted twice.
 - Every amount field in a printed row is in the text of one line, with its sign, commas and every digit,
   and it touches no other word.
 - A printed row's text has the words of its labels, texts and values, in order, and no others. A word
-  is broken only if it's wider than the paper, and an amount field never is. A field with no value
+  is broken only if it's wider than its line, and an amount field never is. A field with no value
   that can be seen prints nothing.
 - In a word that's broken, characters that cling together, as those of a typed price do, are parted only
-  if together they're wider than the paper.
+  if together they're wider than the line.
+- A row prints at double width only if it's marked. A marked row does, with half the room rounded down,
+  unless it has an amount or a typed price that's wider than that.
 - Nothing is printed from inside a block whose condition fails.
 
 **Checks**
 - A field is flagged for a sample exactly when it's required there and nothing of it can be seen on
   that receipt. That's just when no printed row holds it, or the sale has no value that can be seen.
-- Two rows are offered for combining exactly when they're neighbors in one block and, joined, they
-  take at most one line in every sample and save a line in some.
+- Two rows are offered for combining exactly when they're neighbors in one block, both marked for
+  double width or neither, and, joined, they take at most one line in every sample and save a line in
+  some.
 - Both checks cover both copies of every sale, at the chosen width. The flags, risks, offers and
   estimates that the screen draws from are those of the current template.
 - If there's no flag and no risk, then for any sale that there could be, each copy prints a row that
@@ -75,10 +84,13 @@ undoes the key that caused it.
 **Changes**
 - A move changes only the place of what's moved, and a row that loses its last cell goes. A block keeps
   its contents and takes in no others, and every other row, divider, blank line and condition stays
-  as it was, in order. The same goes for splitting a cell off.
+  as it was, in order. The same goes for splitting a cell off. Rows keep their marks for double width,
+  and a cell that's split off has the mark of the row that it left.
 - A move is refused only if there's nowhere to go, and then the template doesn't change.
-- Combining puts the two rows' cells in one row, in order, which prints for the same samples. Nothing
-  else in the template changes.
+- Combining puts the two rows' cells in one row, in order, which has their mark and prints for the same
+  samples. Nothing else in the template changes.
+- Marking a row for double width changes no other row's lines, and marking it again gives back the same
+  template.
 
 **Sales**
 - An amount that's accepted has the sign and every digit that were typed, with the point in the same
@@ -103,6 +115,7 @@ The claims share these definitions with the code, so they're only tested:
   ASCII can be, and that spaces, control characters and Unicode's ignorable characters, such as a
   zero-width space, can't. Whether a printer has a glyph for a character isn't known.
 - Which characters cling together: those of a price or a number, and a letter and its accents.
+- What counts as a typed price, and how wide it is. So it's only tested that one is whole on a marked row.
 
 The proofs end at a line's characters, and at the calls that write a file. Another program's write in
 the instant between a save's last look at the file and its replacing it can still be lost. Two runs of
@@ -112,7 +125,8 @@ this program take turns.
 - That the receipts on the screen are the printed lines, for generated templates, windows and
   selections, and when they're scrolled. That every line of a selected row can be brought into
   view, and that a dialog covers a line wholly or not at all.
-- Where a row's lines break between words, how they're aligned, and what a divider looks like.
+- Where a row's lines break between words, how they're aligned, and what a divider looks like. That a
+  marked row is laid out as on paper half as wide, and how the preview spaces it out.
 - The paper estimate, the saving shown with an offer, and the reason given for a flag.
 - That a field is at risk just once, for its first kind and copy, and the reason given. What the checks
   and a save say about flags and risks.
@@ -122,6 +136,7 @@ this program take turns.
   entries.
 - The other edits, undo and redo, that the selection stays in the outline, the keys and the rest of
   the screen.
+- That a template from before there was double width opens with no marks.
 - That a save is told to overwrite only after `y`, and what's on disk when the disk fails or two
   designers save at once.
 - That quitting asks about unsaved changes, and that they're rescued after Ctrl-C or a signal. One key
