@@ -14,6 +14,9 @@ pub type Width = Int where narrowest <= it <= widest
 pub type Room = Int where narrowest / 2 <= it <= widest
 
 pub fn room_on(width: Width, is_double: Bool) -> Room {
+  // Nothing of the paper goes unused, but for an odd column at double width.
+  claim if is_double { 0 <= width - 2 * result <= 1 } else { result == width }
+
   if is_double { width / 2 } else { width }
 }
 
