@@ -1,0 +1,60 @@
+# Reviews
+
+## 2027-01-09, after double width was added
+Two bugs were found, both with numbers that are typed in a text. None was found with an amount field, a
+flag, a risk or saving. Each input below starts from the sample template, and `www` sets the width to 24.
+
+### Bugs
+**1. A price that's typed in a text is split across lines.** SPEC.md says that an amount is never cut or
+split. NOTES.md counts a typed number with a `$` or two decimals as a price, and says that a word isn't
+broken "inside a price or a number that fits on a line". For each case, press `www`, `r` and Enter, type
+the text, and press Enter, and then `d` if the row is to be marked. Nothing warns of any of them.
+
+| Text | Marked | The right answer | What's printed |
+|-|-|-|-|
+| `Tips: 5.00,10.00,15.00,20.00,25.00` | no | 25.00 whole, on one line | `5.00,10.00,15.00,20.00,2`, and then `5.00` |
+| `Refund:-€12.50` | yes | -€12.50 whole, on one line | `Refund:-€`, and then `12.50` without its sign |
+| `Change:12.50$` | yes | 12.50$ whole, on one line | `Change:12.50`, and then `$` |
+| `1,249,992.00$` | yes | one line at normal width, as for `$1,249,992.00` | `1,249,992.00`, and then `$`, at double width |
+
+**2. A marked row ignores its mark if it has a dotted phone number, and the paper estimate is too low.**
+- Input: set the Address of "Small credit" to `Tel. 01.42.68.53.00`, go back to the outline, and press
+  `www`, `j` and `d`.
+- The right answer: the row prints at double width, on three lines. The receipt has 15 lines, and paper at
+  24 wide is 153.9 m, as it is with `Tel. 01-42-68-53-00`. NOTES.md lets a mark give way only to an amount
+  or a price, and a phone number is neither.
+- What it did: the outline shows `2x`, but the row prints at normal width on one line, with no warning.
+  The receipt has 13 lines, and paper is 145.5 m.
+- The same happens with a Terminal of `192.168.100.12` at width 24, and the text `2027.01.09` at width 18.
+
+### For the owner to decide
+The first five are gaps that README.md or NOTES.md names. Each of these was seen.
+- **Should the checks warn when a mark gives way?** On narrow paper, a marked [Total] prints at normal width
+  for "Large sale". You only find out by previewing that sample. NOTES.md asks this too.
+- **Should a price with a space in it stay whole?** On a marked row at width 24, `Fee of 1 250,00` prints
+  `Fee of 1` and then `250,00`. `Minimum is $ 12.50` wraps after its `$`, even with a no-break space.
+- **Should a price with no `$` and no decimals stay whole?** On such a row, `¥1,249,992,000` leaves its last
+  `0` on a line of its own, and `合計１，２４９円です` breaks between `４` and `９`.
+- **Should rescued changes have a second place to go?** If unsaved-receipts/ can't be made and the terminal
+  is closed, they're lost.
+- **Is five seconds enough for the rescue?** With 70,000 sales a key took 8 s, and a SIGTERM during one
+  lost the unsaved changes. With 5,000 sales, several edits and a save took under a second together.
+- **Should a range of prices break before its dash?** On a marked row at width 24,
+  `Gift cards $10.00-$500.00` prints `$10.00` and then `-$500.00`, which reads as a refund.
+
+### What was tried
+All of it was with the built program, in a terminal.
+- 210 runs of 70 random actions each, with marks, moves, blocks, offers, risks, changes to sales, undo and
+  redo, at widths from about 18 to 80. A separate model agreed with the previewed receipt's text and
+  amounts, and with the numbers of flags and risks. The paper estimate agreed with the previewed line
+  counts. Nothing panicked.
+- Prices, ranges, dates, phone numbers, dot leaders, emoji, accents, Thai, Arabic, Korean, Japanese and
+  escape codes in texts. Pasting into the outline and into an amount. Small windows, and resizing.
+- Files that are cut short, empty or doubled, or have a repeated name or an amount finer than a cent. Each
+  is refused with a reason.
+- Saving through links, into a missing folder, and from two runs at once. Ctrl-C, closing the terminal,
+  and opening the rescued file. A save leaves a second hard link with the old template.
+- A row of 5,000 cells, a word of 100,000 digits, 5,000 nested blocks and 5,000 sales, each about a second
+  or less for a few keys. 3,000 edits and 1,000 undos took 5 s.
+
+Not tried: a real printer, a full disk, or another program's write in the instant of a save.
