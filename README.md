@@ -52,8 +52,8 @@ becomes a flag.
   folder. If it can't be written to they're printed, so they're lost if the terminal has closed too.
 
 ## What's proved
-These hold for any outline, sales and width. They don't rule out a panic. One while you're editing
-undoes the key that caused it.
+These hold for any outline, sales and width, within the gaps under "Where the proofs stop". It isn't
+proved that the program never panics. If it does while you're editing, the key that caused it is undone.
 
 **Receipts**
 - No line's text is wider than the paper, with a line at double width counted twice.
@@ -62,49 +62,51 @@ undoes the key that caused it.
 - A printed row's text has the words of its labels, texts and values, in order, and no others. A word
   is broken only if it's wider than its line, and an amount field never is. A field with no value
   that can be seen prints nothing.
-- In a word that's broken, characters that cling together, as those of a typed price do, are parted only
-  if together they're wider than the line.
-- A row prints at double width only if it's marked. A marked row does, with half the room rounded down,
-  unless it has an amount or a typed price that's wider than that.
+- When a word is broken, a run of characters that belong together, such as `-$1,299.50` or a letter and
+  its accent, is parted only if the run is wider than the line.
+- Only a marked row prints at double width, and its lines hold half as much, rounded down. A marked row
+  prints at normal width only if one of its amounts, or a text that's taken for a price, wouldn't fit.
 - Nothing is printed from inside a block whose condition fails.
 
 **Checks**
-- A field is flagged for a sample exactly when it's required there and nothing of it can be seen on
-  that receipt. That's just when no printed row holds it, or the sale has no value that can be seen.
-- Two rows are offered for combining exactly when they're neighbors in one block, both marked for
-  double width or neither, and, joined, they take at most one line in every sample and save a line in
-  some.
-- Both checks cover both copies of every sale, at the chosen width. The flags, risks, offers and
-  estimates that the screen draws from are those of the current template.
-- If there's no flag and no risk, then for any sale that there could be, each copy prints a row that
-  holds each field that it requires. If there's a sale that wouldn't, that field is flagged or at risk.
+- A field is flagged for a sample exactly when it's required there and can't be seen on that receipt,
+  because no printed row holds it or the sale has no value for it that can be seen.
+- Two rows are offered for combining exactly when the combined row takes at most one line in every
+  sample that prints it, and saves a line in some. They have to be neighbors in the same block, and
+  both marked for double width or neither.
+- Flags and offers cover both copies of every sample sale, at the chosen width. Flags, risks, offers and
+  estimates are never out of date.
+- If any possible sale would print no row for a field that it requires, that field is flagged or at
+  risk. A value that's blank is found only in your samples.
 - Every risk is real: each sale of its kind requires the field on that copy, and prints no row that
   holds it. A field that's flagged isn't at risk too.
 
 **Changes**
-- A move changes only the place of what's moved, and a row that loses its last cell goes. A block keeps
-  its contents and takes in no others, and every other row, divider, blank line and condition stays
-  as it was, in order. The same goes for splitting a cell off. Rows keep their marks for double width,
-  and a cell that's split off has the mark of the row that it left.
+- Moving something, or giving a cell its own row, changes only its place. A block that's moved keeps
+  just the contents that it had. A row that loses its last cell is removed, and everything else stays
+  as it was, in order.
+- Rows keep their marks for double width in a move. A cell that's given its own row keeps the mark of
+  the row that it left.
 - A move is refused only if there's nowhere to go, and then the template doesn't change.
 - Combining puts the two rows' cells in one row, in order, which has their mark and prints for the same
   samples. Nothing else in the template changes.
-- Marking a row for double width changes no other row's lines, and marking it again gives back the same
-  template.
+- Marking a row for double width changes no other row's lines, and taking the mark off gives back the
+  same template.
 
 **Sales**
-- An amount that's accepted has the sign and every digit that were typed, with the point in the same
-  place, so it's never rounded. Typing one detail of a sale changes none of its other amounts.
-- Changing, copying or deleting a sale, or adding one for a risk, leaves every other sale as it was, in
-  order, and the outline and the width too. A copy follows its original, and the only sale stays.
+- An amount that you type is kept exactly or refused, and never rounded. Typing one detail of a sale
+  changes none of its other amounts.
+- Changing, copying or deleting a sale under `S`, or adding one for a risk, leaves the outline, the width
+  and the other sales as they were, in order. For changing a share under `m`, that isn't proved.
+- A copy follows its original, and the only sale can't be deleted.
 - A sale that's added for a risk is of that kind, and has a share of 0.
 - The previewed sample always exists, whatever is deleted or undone.
 
 **Saving**
 - The JSON that's written for a template reads back as that template, and a save writes just that.
-- Unless it's told to overwrite, a save asks that the file be replaced only if it still holds what was
-  last read or written here. The template is marked as saved only once the write has succeeded, and
-  carrying out a save doesn't quit before then.
+- Unless it's told to overwrite, a save first checks that the file still holds what this run last read
+  or wrote.
+- A save marks the template as saved, or goes on to quit, only once the write has succeeded.
 - Nothing else writes a file, except that rescued changes go in a new one.
 
 ## Where the proofs stop
@@ -114,8 +116,12 @@ The claims share these definitions with the code, so they're only tested:
 - Which characters are spaces, how wide each is, and which can be seen. It's proved that printable
   ASCII can be, and that spaces, control characters and Unicode's ignorable characters, such as a
   zero-width space, can't. Whether a printer has a glyph for a character isn't known.
-- Which characters cling together: those of a price or a number, and a letter and its accents.
-- What counts as a typed price, and how wide it is. So it's only tested that one is whole on a marked row.
+- Which characters belong together, and what's taken for a price in a text.
+
+So it isn't proved that a price that you type in a label or a text stays whole, and some don't. `12.50$`
+and `-€12.50` can be split, and so can one in a list with no spaces, such as `20.00,25.00`. Other text can
+be taken for a price, such as the phone number `01.42.68.53.00`, and make a marked row print at normal
+width. REVIEWS.md has these cases.
 
 The proofs end at a line's characters, and at the calls that write a file. Another program's write in
 the instant between a save's last look at the file and its replacing it can still be lost. Two runs of
