@@ -58,3 +58,58 @@ All of it was with the built program, in a terminal.
   or less for a few keys. 3,000 edits and 1,000 undos took 5 s.
 
 Not tried: a real printer, a full disk, or another program's write in the instant of a save.
+
+## 2027-01-09, a second look at the same code
+One new bug was found, a small one. The two above are still open. Each input starts from the sample
+template, in an 80 by 24 window.
+
+### Bugs
+**3. Saving on the way out gives no warning that a required field is missing or at risk.**
+- Input: select [Total] and press `L`, so that it slips into "If tipped". Press `q`, and then `s` for
+  "save and quit".
+- The right answer: a warning that the saved template lacks a required field. NOTES.md says that such a
+  template "can be saved, with a warning of each", and `s` by itself says "Saved, with 1 required field
+  missing."
+- What it did: it saved a template that prints no total in eight of the ten samples, and exited with 0.
+  Neither the question nor the save gave a warning, and nothing was printed afterward. The flag was only
+  in the checks and the preview, where it had been before `q`.
+- It's the same after `q`, `s` and `y` over a file that has changed, and for a field that's at risk, as
+  when [Original receipt] is put in a new "If signed" block.
+
+**More cases of bug 1.** Press `www`, `r` and Enter, type the text, and press Enter and `d`. Each price
+would fit on a line of its own.
+
+| Text | The right answer | What's printed |
+|-|-|-|
+| `Rabatt:1'299.50` | 1'299.50 whole | `Rabatt:1'`, and then `299.50` |
+| `Refund:12.50-` | 12.50- whole | `Refund:12.50`, and then its sign |
+| `Refunded:−$12.50`, with the minus U+2212 | −$12.50 whole | `Refunded:−`, and then `$12.50` |
+
+### For the owner to decide
+Each of these was seen.
+- **Is it all right that another program's write can be lost during a save?** README.md names this gap.
+  Of 200 writes that were aimed at the 6 ms after `s`, 3 were overwritten without a question.
+- **Should rescued changes be as private as their template?** A save keeps a file's mode of 600, but the
+  copy in unsaved-receipts/ got 644. It holds the sample sales, with any real cardholders' names.
+- **Should flags leave the outline more room?** At width 53, with three flags and a risk, the outline has
+  two lines of an 80 by 24 window. Risks give way to the outline, but flags don't.
+
+### What was tried
+All of it was with the built program, in a terminal.
+- 40 random templates with no marks, in this build and in the one before double width: the screens were
+  the same. With every row marked, they printed just as on paper half as wide, at widths of 36 to 80.
+- 14 offers in random templates with marks, and shares up to 4,294,967,295. Each saved what it said, and
+  undo took it back.
+- 60 runs of 400 random keys, clicks, drags, wheel turns, pastes and resizes, down to a single row.
+  Nothing panicked. Clicking or dragging behind a dialog doesn't change what's being edited.
+- Ctrl-Z, followed by `fg`, `bg`, `kill`, leaving the shell or closing the terminal. SIGQUIT, two signals
+  together, and Ctrl-C three times or at the question about quitting. The changes were rescued each time.
+  SIGUSR1 ends the program with no rescue.
+- A write that fails partway, under a limit on file size, and a file that's replaced by a folder. The
+  save says why it failed and doesn't quit. Under the limit the old file stays, and the rescue is printed.
+- Files with a byte-order mark, Latin-1, amounts such as `1e3`, or unknown names and wrong values at
+  several depths. A folder, a pipe, and very long or non-UTF-8 names as the file. Redirected input and output.
+- Hindi, half-width katakana and a soft hyphen on a marked row. Tabs, line breaks and escape codes in a
+  sale that's opened and saved again.
+
+Not tried: a real printer, a disk that's really full, or a file that the user may not write.
