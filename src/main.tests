@@ -1,4 +1,6 @@
 // These tests run the real main on a fake terminal. Time is simulated, so waiting takes no time.
+import file_details
+import io
 import sockets { FakeSignals }
 import system { FakeDisk, FakeEnv, FakeLog, FakeStdin, FakeStdout }
 import unix { FakeTerminal }
@@ -103,4 +105,22 @@ test "after a signal, the terminal is put back and unsaved changes are put aside
 test "it says so if there's no terminal" {
   Terminal.attached = false
   expect main() == 1 and Log.lines.any(line => line.contains("can't use the terminal"))
+}
+
+fn mode_of(path: Path) -> Int? { (try file_details.metadata(path, follow: true)).mode & 0o777 }
+
+test "nobody else can read a rescued copy, and a save keeps the template's mode" {
+  mode = each(0o600, 0o644, 0o666)
+  Fs.default_umask = each(0o022, 0)
+  io.save("receipt.json", starter.first_template.to_json())
+  file_details.chmod("receipt.json", mode)
+
+  is_ctrl_c = each(true, false)
+  if not is_ctrl_c { Signals.after(2s, :term) }
+  _ = run_typing(if is_ctrl_c { ["+sd", "\x03"] } else { ["+sd"] })
+
+  [name] = io.list_names("unsaved-receipts") else panic("there's one copy")
+  expect mode_of("unsaved-receipts/{name}") == 0o600
+  expect rescued().map(kept => kept.outline.entries[0].is_double()) == [true]
+  expect mode_of("receipt.json") == mode and saved_in("receipt.json") == at_width(33)
 }

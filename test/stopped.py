@@ -62,9 +62,11 @@ def check_rescue(stop, waiting_keys):
     with open(path) as file:
         assert json.load(file)["outline"]["entries"] == entries[1:]
 
+    assert os.stat(path).st_mode & 0o777 == 0o600
     os.remove(path)
 
 
+os.umask(0o022)
 program, keyboard = start()
 os.write(keyboard, b"sq")
 assert finish(program, keyboard) == 0
