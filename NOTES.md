@@ -50,7 +50,7 @@
   changed, appeared or gone on disk asks first, each time.
 - Quitting asks about unsaved changes. After Ctrl-C or a signal, they go in a new file in
   unsaved-receipts/, in the working folder, or are printed if that fails. Keys that are still waiting
-  when a signal comes are dropped.
+  when a signal comes are dropped. The new file has mode 600, whatever the template's mode.
 
 ### Double width
 - `d` marks the selected row, or the selected cell's row, or takes the mark off, as one step for undo.

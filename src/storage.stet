@@ -60,11 +60,12 @@ pub fn TemplateFile.save(edit self, template: Template, overwrites: Bool) {
   @known = Snapshot { bytes: text.into_bytes() }
 }
 
-// Saves the template in a new file, and returns its path.
+// Saves the template in a new file, and returns its path. Only the user can read the file, since
+// the sales may have real cardholders' names.
 pub fn save_aside(template: Template) -> Path {
-  claim never uses files except [io.make_folders, io.save_new]
-  claim before io.save_new(_, written, _) { holds(written, template) }
-  claim if succeeds { io.save_new returned _ }
+  claim never uses files except [io.make_folders, io.save_new_private]
+  claim before io.save_new_private(_, written, _) { holds(written, template) }
+  claim if succeeds { io.save_new_private returned _ }
 
   io.make_folders("unsaved-receipts")
 
@@ -72,7 +73,7 @@ pub fn save_aside(template: Template) -> Path {
   var number = Clock.now().ms()
   loop {
     path: Path = "unsaved-receipts/{number}.json"
-    io.save_new(path, template.to_json()) catch io.Error { reason: :exists, .. } {
+    io.save_new_private(path, template.to_json()) catch io.Error { reason: :exists, .. } {
       number += 1
       continue
     }
