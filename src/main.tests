@@ -77,6 +77,14 @@ test "a template with a field at risk is saved with a warning, and with no more 
   expect saved_in("receipt.json")?.sales == starter.sales
 }
 
+// Slips [Total] into "If tipped".
+const hide_total = "j".repeat(15) + "L"
+
+test "a save on the way out leaves its warning behind" {
+  expect run_typing([hide_total + "q", "s"]) == 0 and saved_in("receipt.json") is not none
+  expect Log.lines == ["receipt-designer: Saved, with 1 required field missing."]
+}
+
 test "a save that fails doesn't quit" {
   Fs.free_bytes = 0
   expect run_typing(["+q", "s", "\x03"]) == 130
