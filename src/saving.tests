@@ -142,6 +142,53 @@ test "a save doesn't replace an overwrite that's made at the same moment" with s
   })
 }
 
+// The first slips [Total] into "If tipped", and the second puts [Original receipt] in "If signed".
+const hide_total = "\x1b[H" + "j".repeat(15) + "L"
+const hide_original_receipt = "\x1b[H" + "j".repeat(8) + "bjjjjj\r"
+
+// Returns what's left to read, in a designer that has ended.
+fn left_behind(designer: HostProcess) -> Text {
+  expect designer.wait_for_exit(5s) == 0
+  (screen(designer) + designer.stderr()).trim()
+}
+
+test "however I save, I can read afterward what's missing or at risk" with scenarios {
+  (edits, said) = each(
+    ("d", "Saved."),
+    (hide_total, "Saved, with 1 required field missing."),
+    (hide_original_receipt, "Saved, with 1 required field at risk."),
+    (hide_total + hide_original_receipt, "Saved, with 1 required field missing and 1 at risk."),
+  )
+  (is_leaving, has_changed) = (each(false, true), each(false, true))
+
+  with_saved_template(() => {
+    designer = start_command("till.json", has_terminal: true)
+    press(designer, "+" + edits, "33 wide")
+    if has_changed { write_file("till.json", "their work") }
+    if is_leaving { press(designer, "q", "before quitting") }
+    if has_changed { press(designer, "s", "has changed") }
+    designer.type_text(if has_changed { "y" } else { "s" })
+    if not is_leaving {
+      press(designer, "", said)
+      designer.type_text("q")
+    }
+
+    is_printed = is_leaving and said != "Saved."
+    expect left_behind(designer) == if is_printed { "receipt-designer: {said}" } else { "" }
+    expect saved_width() == 33
+  })
+}
+
+test "discarding my changes prints nothing, even after a save that warned" with scenarios {
+  with_saved_template(() => {
+    designer = start_command("till.json", has_terminal: true)
+    press(designer, hide_total + "s", "1 required field missing")
+    press(designer, "+q", "before quitting")
+    designer.type_text("d")
+    expect left_behind(designer) == "" and saved_width() == 32
+  })
+}
+
 test "whatever fails, the file holds the old template or the new one" with scenarios {
   with_saved_template(() => {
     var is_confirmed = false
