@@ -22,6 +22,7 @@
     what I had.
 12. Marks are saved with the template, and a template that was saved before there were marks opens and
     prints as it did.
+13. Whenever I save with a required field missing or at risk, I'm told.
 
 ## Other rules
 - The required fields are those listed in src/field.stet, which aren't from any network's rules.
@@ -46,6 +47,8 @@
 - A receipt that's too wide for the window isn't shown, since clipping it could cut an amount. For the
   same reason, a dialog is as wide as the window.
 - A template with a required field that's missing or at risk can be saved, with a warning of each.
+  A save on the way out prints that warning on standard error, after `receipt-designer: `, and the exit
+  code is still 0.
 - A file that isn't a valid template isn't opened, and the exit code is 1. Saving over a file that has
   changed, appeared or gone on disk asks first, each time.
 - Quitting asks about unsaved changes. After Ctrl-C or a signal, they go in a new file in

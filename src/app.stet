@@ -353,15 +353,8 @@ pub fn App.has_unsaved_changes(self) -> Bool { @template != @saved }
 
 pub fn App.mark_saved(edit self) {
   @saved = @template
-  @notice = match (@review.flags.size, @review.risks.size) {
-    (0, 0) => "Saved."
-    (missing, 0) => "Saved, with {required_fields(missing)} missing."
-    (0, at_risk) => "Saved, with {required_fields(at_risk)} at risk."
-    (missing, at_risk) => "Saved, with {required_fields(missing)} missing and {at_risk} at risk."
-  }
+  @notice = @review.save_warning() else "Saved."
 }
-
-fn required_fields(count: Int) -> Text { count.with_noun("required field", "required fields") }
 
 // Whether the outline and the selection are those of the change, and the rest is as it was.
 spec fn App.has_only_made(self, changed: Changed, before: Template) -> Bool {

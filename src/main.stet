@@ -5,6 +5,7 @@ import cli
 import io
 import json
 import screen_io { ScreenIo }
+import system
 import tasks
 import terminal
 import extra/term_ui as ui
@@ -24,7 +25,12 @@ Options is cli.Cli { file as "FILE" }
 // How long the program has to finish after a signal such as SIGTERM.
 const time_to_stop = 5s
 
-type State { app: App, file: TemplateFile }
+type State {
+  app: App,
+  file: TemplateFile,
+  // The status line goes with the screen, so a save on the way out leaves its warning here.
+  parting_warning: Text? = none,
+}
 
 // If the save fails, the program keeps running, so that the work isn't lost.
 fn carry_out(request: Save, edit state: State) {
@@ -42,7 +48,10 @@ fn carry_out(request: Save, edit state: State) {
   }
 
   state.app.mark_saved()
-  if request.then_quits { ui.quit() }
+  if request.then_quits {
+    state.parting_warning = state.app.review.save_warning()
+    ui.quit()
+  }
 }
 
 // Takes over the terminal, runs the view until it ends, and then puts the terminal back.
@@ -60,6 +69,11 @@ fn run_on_screen(edit state: State) -> ui.Ending {
   // If a signal stopped the program, it exits by that signal once main has returned.
   if received is some(signal) { Signals.exit_with_signal(signal) }
   ending
+}
+
+fn print_parting_warning(state: State) {
+  warning = state.parting_warning else return
+  Log.line("receipt-designer: {system.unquoted_line(warning)}")
 }
 
 // The designer wasn't asked about these changes, so they're neither dropped nor put in their file.
@@ -86,10 +100,12 @@ pub fn main() -> u8 {
 
   var state = State { app: App.new(template), file }
   ending = run_on_screen(edit state) catch e {
+    print_parting_warning(state)
     rescue_changes(state.app)
     return io.report(1, "receipt-designer: can't use the terminal: {e}")
   }
 
+  print_parting_warning(state)
   match ending {
     :quit => 0
     :interrupted => {

@@ -12,6 +12,20 @@ pub data Review { flags: List<Flag>, risks: List<Risk>, offers: List<Offer>, usa
 // Whether the designer is told that no required field is missing.
 pub fn Review.is_clear(self) -> Bool { @flags.is_empty() and @risks.is_empty() }
 
+// What the designer has to be told when this template is saved.
+pub fn Review.save_warning(self) -> Text? {
+  claim (result is none) == @is_clear()
+
+  match (@flags.size, @risks.size) {
+    (0, 0) => none
+    (missing, 0) => "Saved, with {required_fields(missing)} missing."
+    (0, at_risk) => "Saved, with {required_fields(at_risk)} at risk."
+    (missing, at_risk) => "Saved, with {required_fields(missing)} missing and {at_risk} at risk."
+  }
+}
+
+fn required_fields(count: Int) -> Text { count.with_noun("required field", "required fields") }
+
 pub fn of(template: Template) -> Review {
   // Both copies of every sale are checked, whatever its share of the mix.
   claim every field: Field {

@@ -146,10 +146,11 @@ test "a save doesn't replace an overwrite that's made at the same moment" with s
 const hide_total = "\x1b[H" + "j".repeat(15) + "L"
 const hide_original_receipt = "\x1b[H" + "j".repeat(8) + "bjjjjj\r"
 
-// Returns what's left to read, in a designer that has ended.
+// Returns what a designer leaves on the terminal when it ends, all of which is from standard error.
 fn left_behind(designer: HostProcess) -> Text {
   expect designer.wait_for_exit(5s) == 0
-  (screen(designer) + designer.stderr()).trim()
+  expect screen(designer).trim() == designer.stderr().trim()
+  designer.stderr().trim()
 }
 
 test "however I save, I can read afterward what's missing or at risk" with scenarios {
