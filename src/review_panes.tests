@@ -137,3 +137,29 @@ test "each risk can be read in the list, and chosen, even in a small window" {
   expect driver.state.selected_cell().field == risk.field and driver.state.past.size == 1
   expect driver.state.sample().title() == "{risk.kind.name()}, {risk.recipient.name} copy"
 }
+
+fn outline_lines(screen: Str) -> Int {
+  (screen.lines().find_where(line => line.starts_with("╰")) else panic("there's no outline")) - 1
+}
+
+// Returns how many flags, or risks, are spelled out in the checks, and how many are only counted.
+fn tally(screen: Str, sign: Str) -> (Int, Int) {
+  counts = checks_in(screen).split_text("{sign} ").list()[1..].map(rest => rest.cut(' ').0.to_int())
+  (counts.count(count => count is none), counts.filter_map(count => count).sum())
+}
+
+test "three flags and a risk leave the outline six lines" {
+  var driver = start()
+  _ = driver.press("ww" + hide_original_receipt + "\x1b[Hxjjx")
+  driver.state.set_width(each(32, 42, 48, 53, 80))
+  screen = driver.press("")
+  expect outline_lines(screen) >= 6
+
+  (flags, risks) = (tally(screen, "✗"), tally(screen, "?"))
+  expect flags.0 + flags.1 == 3 and risks.0 + risks.1 == 1
+
+  listed = box_text(driver.press("!"), "Required fields that are missing or at risk")
+  expect ["Merchant name is", "Date is", "Time is", "Original receipt would"].all(
+    name => listed.contains(name)
+  )
+}
