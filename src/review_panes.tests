@@ -1,9 +1,10 @@
 // These tests meet risks on the screen, and choose them.
 import ./driver { Driver, screen_after, start }
 import ./outline
-import ./sale { Refund, Sale }
+import ./sale { Condition, Refund, Sale }
 import ./starter
 import ./template
+import ./words
 
 // Returns the text in the box with that title, as if it were on one line.
 fn box_text(screen: Str, title: Str) -> Text {
@@ -162,4 +163,36 @@ test "three flags and a risk leave the outline six lines" {
   expect ["Merchant name is", "Date is", "Time is", "Original receipt would"].all(
     name => listed.contains(name)
   )
+}
+
+// A change to one of the starter's rows or blocks.
+type Slip = delete(u8) | enclose(u8, Condition)
+
+fn slipped(slips: [Slip], sales: template.Sales, width: words.Width) -> App {
+  var state = App.new(template.Template { ..starter.first_template, sales, width })
+  for slip in slips.first_items(8) {
+    (:delete(entry) | :enclose(entry, _)) = slip
+    state.select_entry(entry % state.entries().size)
+    if slip is :enclose(_, condition) { state.add_block(condition) } else { state.remove() }
+  }
+
+  state
+}
+
+test "whatever is wrong, the outline has six lines and the checks account for it all, flags first" (
+  slips: List<Slip>,
+  width: words.Width,
+  extra_rows: u8,
+) {
+  // With few sales, what's misplaced is more often a risk than a flag.
+  sales = each(starter.sales, [starter.sales[0]], [starter.sales[4]])
+  var driver = start((80, 24 + each(0, extra_rows % 20)))
+  driver.state = slipped(slips, sales, width)
+  screen = driver.press("")
+  expect outline_lines(screen) >= 6
+
+  (flags, risks) = (tally(screen, "✗"), tally(screen, "?"))
+  expect flags.0 + flags.1 == driver.state.review.flags.size
+  expect risks.0 + risks.1 == driver.state.review.risks.size
+  expect flags.1 == 0 or risks.0 == 0
 }
