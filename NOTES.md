@@ -23,6 +23,7 @@
 12. Marks are saved with the template, and a template that was saved before there were marks opens and
     prints as it did.
 13. Whenever I save with a required field missing or at risk, I'm told.
+14. Every flag and risk is spelled out or counted in the checks.
 
 ## Other rules
 - The required fields are those listed in src/field.stet, which aren't from any network's rules.
@@ -38,6 +39,9 @@
 - A field with no value in a sale prints nothing, not even its label. If it's required, it's flagged.
   A value counts as none if nothing of it can be seen, as when it has only spaces, zero-width
   characters, fillers, or accents with no letter. A fixed text like that can't be typed in.
+- The checks spell out at most two flags, and a risk only after every flag. Flags and risks are only
+  counted there if they'd leave the outline fewer than six lines, or take over two fifths of the window.
+  So in an 80 by 24 window the outline keeps six lines, at any paper width.
 - A flag's reason is the one for the first sample that lacks the field.
 - Only neighboring rows in the same block are offered for combining, and only if that saves a line in
   some sample. They have to fit at the chosen width only. Rows with different alignments are spread
@@ -92,8 +96,7 @@
 - A field is at risk if it isn't flagged for any sample, but some kind requires it on a copy where no
   printed row would hold it.
 - The checks show each such field once, after the flags, for its first kind and copy (the customer's
-  first), with a reason as a flag has. Risks that would crowd out the outline are only counted there,
-  and `!` lists them all, after the flags.
+  first), with a reason as a flag has. `!` lists them all, after the flags.
 - Choosing a risk adds a sale of that kind at the end, as one step for undo, and goes to the flag that
   results. That sale has the kind's name and a share of 0. It's copied from the first sale with that
   payment, or else from the very first with its payment changed as above. It's signed or unsigned as the

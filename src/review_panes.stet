@@ -15,41 +15,39 @@ const muted = Style { dim: true }
 
 const usage_columns = 21
 
+// The rows that the edges of the outline, the checks and the paper's estimates take.
+const edge_rows = 6
+
+// The checks leave the outline this many lines, if counting their flags and risks is enough.
+const least_outline_lines = 6
+
 // The rest are in a dialog, so that the outline keeps its room.
 const flags_shown = 2
 
-// A risk takes several rows, so it's spelled out only if it and all above it fit in `most_rows`.
-pub fn checks(state: App, most_rows: Size) {
+// `rows` is the height that the checks share with the outline and the paper's estimates.
+pub fn checks(state: App, rows: Size) {
   ui.panel("Checks", () => ui.with_size(height: :fit, (columns, _) => {
     if state.review.is_clear() {
       ui.label("✓ No required field is missing", style: good_style)
     }
 
-    var room: Int = most_rows
-    flags = state.review.flags
-    for flag in flags.first_items(flags_shown) {
-      text = "✗ {describe(state, flag)}"
-      room -= rows_for(text, columns)
-      ui.text(text, style: flag_style)
+    (flags, risks) = spelled_out(state, columns, rows)
+    for text in flags { ui.text(text, style: flag_style) }
+    other_flags = state.review.flags.size - flags.size
+    if other_flags > 0 {
+      ui.label(
+        "✗ {other_flags} {if flags.is_empty() { "missing" } else { "more" }} (!)",
+        style: flag_style,
+      )
     }
 
-    if flags.size > flags_shown {
-      ui.label("✗ {flags.size - flags_shown} more (!)", style: flag_style)
-    }
-
-    risks = state.review.risks
-    for at, risk in risks {
-      text = "? {describe_risk(state, risk)}"
-      room -= rows_for(text, columns)
-      if room < 0 {
-        ui.label(
-          "? {risks.size - at} {if at > 0 { "more " } else { "" }}at risk (!)",
-          style: risk_style,
-        )
-        break
-      }
-
-      ui.text(text, style: risk_style)
+    for text in risks { ui.text(text, style: risk_style) }
+    other_risks = state.review.risks.size - risks.size
+    if other_risks > 0 {
+      ui.label(
+        "? {other_risks} {if risks.is_empty() { "" } else { "more " }}at risk (!)",
+        style: risk_style,
+      )
     }
 
     offers = state.review.offers
@@ -59,7 +57,31 @@ pub fn checks(state: App, most_rows: Size) {
   }))
 }
 
-fn rows_for(text: Str, columns: Size) -> Size { tui.wrap([Run { text }], columns).size }
+// Returns the texts of the flags and of the risks that there's room for. A risk has room only after
+// every flag, and even in a tall window they take at most two fifths of the rows between them.
+fn spelled_out(state: App, columns: Size, rows: Size) -> (List<Text>, List<Text>) {
+  found = state.review
+  var flags = found.flags.first_items(flags_shown).map(flag => "✗ {describe(state, flag)}")
+  var risks = List<Text>()
+  if flags.size == found.flags.size {
+    risks = found.risks.map(risk => "? {describe_risk(state, risk)}")
+  }
+
+  paper_lines = found.usage.size.ceil_div(usage_per_line(columns))
+  room = rows - edge_rows - least_outline_lines - paper_lines - Int(not found.offers.is_empty())
+  loop {
+    text_rows = rows_for(flags, columns) + rows_for(risks, columns)
+    count_rows = Int(flags.size < found.flags.size) + Int(risks.size < found.risks.size)
+    if text_rows + count_rows <= room and text_rows <= rows * 2 / 5 { break }
+    if (risks.pop() else flags.pop()) is none { break }
+  }
+
+  (flags, risks)
+}
+
+fn rows_for(texts: [Text], columns: Size) -> Int {
+  texts.sum(text => tui.wrap([Run { text }], columns).size)
+}
 
 pub fn describe(state: App, flag: Flag) -> Text {
   "{flag.field.title} is missing from {flag.samples.size.with_noun("sample", "samples")}: {state.cause_of(flag).explanation()}"
@@ -70,9 +92,11 @@ pub fn describe_risk(state: App, risk: Risk) -> Text {
   "{risk.field.title} would be missing from \"{risk.kind.name()}\", {risk.recipient.name} copy: {cause.explanation()}"
 }
 
+fn usage_per_line(columns: Size) -> Size { max(columns / usage_columns, 1) }
+
 pub fn paper_use(state: App) {
   ui.panel("Paper per 1,000 sales", () => ui.with_size(height: :fit, (columns, _) => {
-    for group in state.review.usage.chunks(max(columns / usage_columns, 1)) {
+    for group in state.review.usage.chunks(usage_per_line(columns)) {
       ui.row(
         () => for usage in group {
           ui.label(

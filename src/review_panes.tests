@@ -119,12 +119,21 @@ fn with_many_risks(size: (Int, Int)) -> Driver {
 }
 
 test "each risk is spelled out or counted, and the outline keeps some room" {
-  var driver = with_many_risks((80, each(24, 40, 130)))
-  driver.state.set_width(each(32, 42, 53))
+  (rows, width) = (each(24, 40, 130), each(32, 42, 53))
+  var driver = with_many_risks((80, rows))
+  driver.state.set_width(width)
   screen = driver.press("")
-  spelled_out = checks_in(screen).count("would be missing")
-  expect spelled_out > 0 and screen.contains("[Merchant")
-  expect spelled_out == 14 or checks_in(screen).contains("? {14 - spelled_out} more at risk (!)")
+  expect outline_lines(screen) >= 6 and screen.contains("[Merchant")
+
+  // There the first risk would take six rows, and leave the outline four.
+  if (rows, width) == (24, 53) {
+    expect checks_in(screen).starts_with("? 14 at risk (!)")
+    return
+  }
+
+  shown = checks_in(screen).count("would be missing")
+  expect shown > 0
+  expect shown == 14 or checks_in(screen).contains("? {14 - shown} more at risk (!)")
 }
 
 test "each risk can be read in the list, and chosen, even in a small window" {
