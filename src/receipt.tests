@@ -135,6 +135,49 @@ test "a mark doesn't give way to a long number, or to a price that isn't printed
   expect print_row(row, samples[0], 18).map(each => each.is_double) == [true]
 }
 
+// The lines of a row that has just this text, as `marked_lines` gives them.
+fn typed_lines(text: Str, is_double: Bool, width: Width = 24) -> List<Text> {
+  print_row(Row { align: :left, cells: [Cell { text }], is_double }, samples[0], width)
+    .map(each => {
+      (if each.is_double { "2x " } else { "" }) + Text.from_chars(each.chars())
+    })
+}
+
+test "a list of prices is broken between them" {
+  tips = "Tips: 5.00,10.00,15.00,20.00,25.00"
+  expect typed_lines(tips, false) == ["Tips:", "5.00,10.00,15.00,20.00,", "25.00"]
+  expect typed_lines(tips, true) == ["2x Tips:", "2x 5.00,10.00,", "2x 15.00,20.00,", "2x 25.00"]
+}
+
+test "a price goes to the next line with its signs" {
+  (label, price) = each(
+    ("Refund:", "-€12.50"),
+    ("Change:", "12.50$"),
+    ("Rabatt:", "1'299.50"),
+    ("Refund:", "12.50-"),
+    ("Refunded:", "\u{2212}$12.50"),
+  )
+  expect typed_lines(label + price, true) == ["2x {label}", "2x {price}"]
+}
+
+test "a dash between two prices stays with the first" {
+  expect typed_lines("Gift cards $10.00-$500.00", true)
+    == ["2x Gift cards", "2x $10.00-", "2x $500.00"]
+}
+
+test "a mark gives way to a price in any currency" {
+  price = each("1,249,992.00$", "¥1,249,992,000", "1.249.992,00€", "$1,249,992.00")
+  expect typed_lines(price, true) == [price]
+}
+
+test "a mark doesn't give way to a dotted number" {
+  expect typed_lines("2027.01.09", true, 18) == ["2x 2027.01.0", "2x 9"]
+
+  networked = Sample { ..samples[0], sale: Sale { ..samples[0].sale, terminal: "192.168.100.12" } }
+  expect marked_lines(["2x terminal"], networked, 24)
+    == ["2x Term", "2x 192.168.100.", "2x           12"]
+}
+
 // This works from the printed text alone.
 test "a row prints all of its text, with each amount whole" (
   row: Row,

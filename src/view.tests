@@ -243,6 +243,14 @@ test "an amount that's too wide to double is previewed whole" {
   expect driver.press("nnnnnn").contains(">TOTAL      $1,249,992.00│")
 }
 
+test "a marked address with a phone number takes the same paper, with dots or with dashes" {
+  var driver = start()
+  address = each("Tel. 01-42-68-53-00", "Tel. 01.42.68.53.00")
+  driver.state.change_sale(0, Sale { ..starter.sales[0], address })
+  screen = driver.press("wwwjd")
+  expect screen.contains("24 wide, 15 lines") and screen.contains("24 wide: 153.9 m")
+}
+
 test "? lists every key" {
   screen = screen_after("?")
   expect keys.Command.all.all(command => screen.contains(command.help))
