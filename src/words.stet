@@ -1,6 +1,7 @@
 // Measures text, and splits it into words that fit on the paper.
 import unicode
 import ./money
+import ./price { Extent, is_currency, numbers_in, prices_in }
 
 part proofs/words
 
@@ -73,99 +74,124 @@ fn is_mark(char: Char) -> Bool {
   char > '~' and char_columns(char) == 1 and unicode.grapheme_count("e{char}") == 1
 }
 
-// Whether these neighbors belong on one line, as a letter and its accent do, or those in a price.
+// Whether these neighbors are best kept on one line, as a letter and its accent are, or a number
+// and what touches it.
 fn clings(before: Char, after: Char) -> Bool {
   match (before, after) {
-    ('0'..='9' | '$' | '-' | '.' | ',', '0'..='9') => true
+    ('0'..='9' | '-' | '.' | ',', '0'..='9') => true
     ('0'..='9', '.' | ',') | ('-', '$') | ('$', '-' | '.') => true
+    ('0'..='9', _) if is_currency(after) => true
+    (_, '0'..='9') if is_currency(before) => true
     else => is_mark(after)
   }
 }
 
+// How firmly a character is held to the one before it.
+table Bond | strength: Int {
+  free     | 0
+  clinging | 1
+  in_price | 2
+}
+
+// Returns the bond at each place in the word, from before its first character to after its last.
+fn bonds_in(word: [Char]) -> List<Bond> {
+  claim result.size == word.size + 1
+  claim every at, bond in result {
+    (bond is :in_price) == any each in prices_in(word) { each.start < at < each.end }
+  }
+
+  var bonds = List.filled(word.size + 1, Bond.free)
+  for at in 1..word.size {
+    if clings(word[at - 1], word[at]) { bonds[at] = :clinging }
+  }
+
+  for number in numbers_in(word) {
+    for at in number.start + 1..number.end { bonds[at] = :clinging }
+  }
+
+  prices = prices_in(word)
+  for index, each in prices {
+    // A list of prices may be broken before any of them.
+    if index > 0 and word[prices[index - 1].end..each.start] is [] | [','] {
+      bonds[each.start] = :free
+    }
+
+    for at in each.start + 1..each.end { bonds[at] = :in_price }
+  }
+
+  bonds
+}
+
 // Whether a price that's typed in the text would have to be broken, on lines with that room.
 pub fn has_price_wider_than(text: [Char], room: Room) -> Bool {
-  var start = 0
-  for end in 1..=text.size {
-    if end < text.size and clings(text[end - 1], text[end]) { continue }
-    if price_columns(text[start..end]) > room { return true }
+  text.split_where(char => is_separator(char)).any(word => {
+    prices_in(word).any(each => columns(word[each.start..each.end]) > room)
+  })
+}
+
+// Whether a break there parts a run of characters that hold together more firmly than at its two
+// ends, only if that run is wider than the line.
+spec fn is_fair_break(word: [Char], bonds: [Bond], at: Int, room: Room) -> Bool {
+  0 < at <= word.size < bonds.size and every start in 0..at {
+    every end in at + 1..word.size + 1 {
+      if max(bonds[start].strength, bonds[end].strength) < bonds[at].strength {
+        columns_of(word[start..end]) > room
+      }
+    }
+  }
+}
+
+// Returns where the part that begins at `start` ends: at the last of the weakest bonds in reach.
+fn part_end(word: [Char], bonds: [Bond], start: Size, room: Room) -> Size {
+  proved require start < word.size < bonds.size
+
+  claim start < result <= word.size and columns_of(word[start..result]) <= room
+  claim is_fair_break(word, bonds, result, room)
+
+  var best = start + 1, used = 0
+  for at in start..word.size {
+    used += char_columns(word[at])
+    if used > room { return best }
+    if bonds[at + 1].strength <= bonds[best].strength { best = at + 1 }
+  }
+
+  word.size
+}
+
+// Whether one of the parts ends at that place in their word.
+spec fn is_break(parts: [List<Char>], at: Int) -> Bool {
+  any count in 1..parts.size + 1 { joined(parts[..count]).size == at }
+}
+
+// Returns the parts that a word is printed in.
+pub fn broken(word: [Char], room: Room) -> List<List<Char>> {
+  claim joined(result) == word
+  claim if word.size > 0 and columns_of(word) <= room { result == [word] }
+  claim every part in result { 0 < columns(part) <= room }
+
+  // What clings together is parted only if it's wider than the line by itself.
+  claim every at in 1..word.size {
+    if is_break(result, at) { is_fair_break(word, bonds_in(word), at, room) }
+  }
+
+  // No price is split if it fits on a line.
+  claim every each in prices_in(word) {
+    if columns_of(word[each.start..each.end]) <= room {
+      every at in each.start + 1..each.end { not is_break(result, at) }
+    }
+  }
+
+  if 0 < columns(word) <= room { return [word] }
+
+  bonds = bonds_in(word)
+  var parts = List<List<Char>>(), start = 0
+  while start < word.size {
+    end = part_end(word, bonds, start, room)
+    parts.push(word[start..end])
     start = end
   }
 
-  false
-}
-
-// The width of the price in these characters, which cling together, or else 0. A price is a number
-// with a $ or two decimals, and a full stop after it isn't part of it.
-fn price_columns(run: [Char]) -> Int {
-  last = run.find_last_where(char => char is '0'..='9') else return 0
-  is_price = run.has('$') or run.get(last - 2) is some('.' | ',')
-  if is_price { columns(run[..last + 1]) } else { 0 }
-}
-
-// Whether there's no good place to break these.
-spec fn is_unbreakable(chars: [Char]) -> Bool {
-  every at in 1..chars.size { clings(chars[at - 1], chars[at]) }
-}
-
-// The last place where there's a good break in these, or else 0.
-spec fn last_break(chars: [Char]) -> Int {
-  claim result == 0 or (0 < result < chars.size and not clings(chars[result - 1], chars[result]))
-  claim is_unbreakable(chars[result..])
-
-  if chars.size < 2 { return 0 }
-  end = chars.size - 1
-  if clings(chars[end - 1], chars[end]) { last_break(chars[..end]) } else { end }
-}
-
-// How much of a part stays on its line when there's no room for the next character. Whatever clings
-// to that character goes with it, unless that's the whole part.
-spec fn kept_of(part: [Char], next: Char) -> Int {
-  at = last_break(part + [next])
-  if at == 0 { part.size } else { at }
-}
-
-fn break_point(part: [Char], next: Char) -> Size {
-  claim result == kept_of(part, next)
-
-  // What's carried over fits on the next line.
-  claim columns_of(part[result..] + [next]) <= max(columns_of(part), char_columns(next))
-
-  for at in reverse 0..part.size {
-    if not clings(part[at], part.get(at + 1) else next) { return at + 1 }
-  }
-
-  part.size
-}
-
-// The parts that a word is printed in. Each ends at the last good break before the line's end.
-pub spec fn broken(word: [Char], room: Room) -> [List<Char>] {
-  claim joined(result) == word
-  claim if word.size > 0 and columns_of(word) <= room { result == [word] }
-  claim every part in result { part.size > 0 }
-
-  // What clings together is parted only if it's wider than the line by itself.
-  claim every at in 1..result.size { is_fair_break(result[at - 1], result[at][0], room) }
-
-  last = word.last() else return []
-  continued(broken(word[..word.size - 1], room), last, room)
-}
-
-spec fn is_fair_break(part: [Char], next: Char, room: Room) -> Bool {
-  if part.last() is some(last) and clings(last, next) {
-    is_unbreakable(part + [next]) and columns_of(part + [next]) > room
-  } else {
-    true
-  }
-}
-
-// Adds a character to the last part if it has room, and otherwise starts a new part.
-spec fn continued(parts: [List<Char>], char: Char, room: Room) -> [List<Char>] {
-  part = parts.last() else return [[char]]
-  earlier = parts[..parts.size - 1]
-  if columns_of(part + [char]) <= room { return earlier + [part + [char]] }
-
-  kept = kept_of(part, char)
-  earlier + [part[..kept], part[kept..] + [char]]
+  parts
 }
 
 pub spec fn printed_words(text: [Char], room: Room) -> [List<Char>] {
@@ -180,32 +206,8 @@ pub fn split(text: [Char], room: Room) -> List<List<Char>> {
   claim result.any(word => can_be_seen(word)) == can_be_seen(text)
   claim joined(result) == text.filter(char => not is_separator(char))
 
-  var words = List<List<Char>>(), word = List<Char>()
-  for at, char in text {
-    invariant joined(words) + word == text[..at].filter(each => not is_separator(each))
-    invariant columns(word) <= room
-    invariant every done in words { 0 < columns(done) <= room }
-    invariant word.is_empty() == (at == 0 or is_separator(text[at - 1]))
-    invariant printed_words(text[..at], room)
-      == if word.is_empty() { words } else { words + [word] }
-
-    proof printed_words_step(text[..at], char, room)
-    prove text[..at + 1] == text[..at] + [char]
-
-    if is_separator(char) {
-      if not word.is_empty() { words.push(replace(edit word, [])) }
-      continue
-    }
-
-    if columns(word) + char_columns(char) > room {
-      carried = word.split_off(break_point(word, char))
-      words.push(replace(edit word, carried))
-    }
-
-    word.push(char)
-  }
-
-  if not word.is_empty() { words.push(word) }
-  prove words.any(each => can_be_seen(each)) == can_be_seen(joined(words))
-  words
+  text
+    .split_where(char => is_separator(char))
+    .filter(word => word.size > 0)
+    .flat_map(word => broken(word, room))
 }

@@ -15,26 +15,6 @@ proof fn words_step(text: [Char], char: Char) {
   }
 }
 
-proof fn printed_words_step(text: [Char], char: Char, room: Room) {
-  spec before = printed_words(text, room)
-  claim printed_words(text + [char], room)
-    == if is_separator(char) {
-      before
-    } else if text.size == 0 or is_separator(text[text.size - 1]) {
-      before + [[char]]
-    } else {
-      continued(before, char, room)
-    }
-
-  words_step(text, char)
-  all = words_in(text)
-  prove broken([char], room) == [[char]]
-  if not is_separator(char) and text.size > 0 and not is_separator(text[text.size - 1]) {
-    word = all[all.size - 1]
-    prove broken(word + [char], room) == continued(broken(word, room), char, room)
-  }
-}
-
 pub proof fn spaces_add_nothing(text: [Char], spaces: [Char]) {
   require every char in spaces { char == ' ' }
 
