@@ -192,6 +192,15 @@ fn prints_double(row: Row, sample: Sample, width: Width) -> Bool {
     any cell in row.cells { has_amount_wider_than(cell, sample, width / 2) }
   }
 
+  // At double width there's room for every amount and price, unless its cell prints nothing.
+  claim if result {
+    every cell in row.cells {
+      if has_amount_wider_than(cell, sample, width / 2) {
+        cell.field is some(field) and not has_value(field, sample)
+      }
+    }
+  }
+
   row.is_double and row.cells.all(cell => amounts_fit(cell, sample, room_on(width, true)))
 }
 

@@ -124,6 +124,11 @@ fn bonds_in(word: [Char]) -> List<Bond> {
 
 // Whether a price that's typed in the text would have to be broken, on lines with that room.
 pub fn has_price_wider_than(text: [Char], room: Room) -> Bool {
+  // These are the prices that `broken` keeps whole.
+  claim result == any word in words_in(text) {
+    any each in prices_in(word) { columns_of(word[each.start..each.end]) > room }
+  }
+
   text.split_where(char => is_separator(char)).any(word => {
     prices_in(word).any(each => columns(word[each.start..each.end]) > room)
   })
@@ -150,8 +155,16 @@ fn part_end(word: [Char], bonds: [Bond], start: Size, room: Room) -> Size {
 
   var best = start + 1, used = 0
   for at in start..word.size {
+    invariant used == columns_of(word[start..at]) and used <= room
+    invariant start < best <= max(at, start + 1) and columns_of(word[start..best]) <= room
+    invariant every other in start + 1..at + 1 { bonds[best].strength <= bonds[other].strength }
+
     used += char_columns(word[at])
-    if used > room { return best }
+    if used > room {
+      proof wider_around(word, start, at + 1)
+      return best
+    }
+
     if bonds[at + 1].strength <= bonds[best].strength { best = at + 1 }
   }
 
@@ -186,9 +199,19 @@ pub fn broken(word: [Char], room: Room) -> List<List<Char>> {
   bonds = bonds_in(word)
   var parts = List<List<Char>>(), start = 0
   while start < word.size {
+    invariant start <= word.size and joined(parts) == word[..start]
+    invariant every at in 1..word.size {
+      if is_break(parts, at) { is_fair_break(word, bonds, at, room) }
+    }
+
     end = part_end(word, bonds, start, room)
+    proof break_is_added(parts, word[start..end])
     parts.push(word[start..end])
     start = end
+  }
+
+  prove every each in prices_in(word) {
+    bonds[each.start] is not :in_price and bonds[each.end] is not :in_price
   }
 
   parts
@@ -206,8 +229,17 @@ pub fn split(text: [Char], room: Room) -> List<List<Char>> {
   claim result.any(word => can_be_seen(word)) == can_be_seen(text)
   claim joined(result) == text.filter(char => not is_separator(char))
 
-  text
-    .split_where(char => is_separator(char))
-    .filter(word => word.size > 0)
-    .flat_map(word => broken(word, room))
+  whole = text.split_where(char => is_separator(char)).filter(word => word.size > 0)
+  var parts = List<List<Char>>()
+  for at, word in whole {
+    invariant parts == whole[..at].flat_map(each => broken(each, room))
+    invariant joined(parts) == whole[..at].flat_map(each => each)
+
+    parts.append(broken(word, room))
+  }
+
+  proof words_hold_the_rest(text)
+  prove joined(parts) == text.filter(char => not is_separator(char))
+  prove parts.any(each => can_be_seen(each)) == can_be_seen(joined(parts))
+  parts
 }

@@ -36,3 +36,26 @@ pub proof fn word_is_added(text: [Char], word: [Char]) {
   if earlier.size > 0 { word_is_added(text, earlier) }
   words_step(text + earlier, last)
 }
+
+// A run of characters is at least as wide as any part of it.
+proof fn wider_around(word: [Char], from: Size, to: Size) {
+  require from <= to <= word.size
+
+  claim every start in 0..from + 1 {
+    every end in to..word.size + 1 { columns_of(word[start..end]) >= columns_of(word[from..to]) }
+  }
+}
+
+proof fn break_is_added(parts: [List<Char>], part: List<Char>) {
+  claim every at: Int {
+    if is_break(parts + [part], at) { is_break(parts, at) or at == joined(parts).size + part.size }
+  }
+}
+
+proof fn words_hold_the_rest(text: [Char]) {
+  claim joined(words_in(text)) == text.filter(char => not is_separator(char))
+
+  last = text.last() else return
+  words_hold_the_rest(text[..text.size - 1])
+  words_step(text[..text.size - 1], last)
+}
