@@ -18,7 +18,7 @@ pub fn is_currency(char: Char?) -> Bool {
 
 fn is_minus(char: Char?) -> Bool { char is some('-' | '\u{2212}') }
 
-fn is_digit(char: Char?) -> Bool { char is some('0'..='9') }
+pub fn is_digit(char: Char?) -> Bool { char is some('0'..='9') }
 
 fn is_dash(char: Char) -> Bool {
   is_minus(char) or unicode.category(char) is :dash_punctuation

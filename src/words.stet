@@ -1,7 +1,7 @@
 // Measures text, and splits it into words that fit on the paper.
 import unicode
 import ./money
-import ./price { Extent, is_currency, numbers_in, prices_in }
+import ./price { is_currency, is_digit, numbers_in, prices_in }
 
 part proofs/words
 
@@ -110,12 +110,13 @@ fn bonds_in(word: [Char]) -> List<Bond> {
   }
 
   prices = prices_in(word)
-  for index, each in prices {
-    // A list of prices may be broken before any of them.
-    if index > 0 and word[prices[index - 1].end..each.start] is [] | [','] {
-      bonds[each.start] = :free
-    }
+  for each in prices {
+    // What comes next in a list or a range may start a line.
+    next = each.end + Int(word.get(each.end) == ',')
+    if is_digit(word.get(next)) or is_currency(word.get(next)) { bonds[next] = :free }
+  }
 
+  for each in prices {
     for at in each.start + 1..each.end { bonds[at] = :in_price }
   }
 

@@ -54,6 +54,23 @@ test "a price is measured without what's around it" {
   }
 }
 
+test "a number that fits on a line is whole too, even straight after a price" {
+  expect parts("Membership:1'299'000") == ["Membership:", "1'299'000"]
+  expect parts("5.00,10.00,15.00,250") == ["5.00,10.00,15.00,", "250"]
+  expect parts("$1,000,000.00-250000") == ["$1,000,000.00-", "250000"]
+}
+
+test "a price that just fits is whole, whatever clings to it" {
+  price = "$99,999,999,999.99"
+  expect parts("{price}.") == [price, "."] and parts("{price}\u{301}") == [price, "\u{301}"]
+  expect parts("7{price}") == ["7", price]
+}
+
+test "a price that's wider than the line is broken at the line's end" {
+  expect parts("Fee:$999,999,999,999.99") == ["Fee:", "$999,999,999,999.9", "9"]
+  expect parts("x99999999999999999￥") == ["x", "99999999999999999", "￥"]
+}
+
 type Padding = Int where 0 <= it <= 100
 
 test "an amount is whole in one part, wherever it's typed in a word" (

@@ -58,6 +58,15 @@ saved = run(b"\x1b[Fdsq")
 long_row["is_double"] = True
 assert saved == template
 
+# Mark a row whose one word is a list of 20,000 prices.
+long_row.update(cells=[{"text": "5.00," * 20_000}], is_double=False)
+with open("till.json", "w") as file:
+    json.dump(template, file)
+
+saved = run(b"\x1b[Fdsq")
+long_row["is_double"] = True
+assert saved == template
+
 # There are 2,000 sales, and only signed refunds print their original receipt.
 sales = small["sales"] = [dict(sale) for sale in small["sales"] * 400]
 sales[-1]["address"] = "x" * 100_000
