@@ -233,6 +233,7 @@ pub fn split(text: [Char], room: Room) -> List<List<Char>> {
   whole = text.split_where(char => is_separator(char)).filter(word => word.size > 0)
   var parts = List<List<Char>>()
   for at, word in whole {
+    // The parts so far are those of the words so far, and hold all their characters.
     invariant parts == whole[..at].flat_map(each => broken(each, room))
     invariant joined(parts) == whole[..at].flat_map(each => each)
 
