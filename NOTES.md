@@ -1,10 +1,11 @@
 # Notes
 
 ## Open questions about the spec
-- **What should a marked row do with an amount that's wider than half the paper?** The ticket has it
-  filled as on paper half as wide, but $1,249,992.00 takes 26 columns at double width, so on paper of
-  24 it would break rule 1 or rule 2. Those rules win: on just that receipt, the whole row prints at
-  normal width. Only the preview shows this. Should the checks warn of it too?
+- **Whose is a currency sign that stands between two numbers?** The rule for prices gives it to both. It
+  goes to the second, as in `$5$10`, `5-$10` and `No.42$12.50`, unless it touches a first that has none
+  before it, and the second has its own or is past a minus, as in `5€10€` and `5€-10`.
+- **Should a tall window spell out more than two flags?** It doesn't. Since flags get room before risks,
+  three or more flags mean that the risks are only counted, however tall the window is.
 
 ## Rules that must always hold
 1. No line is wider than the paper.
@@ -24,6 +25,7 @@
     prints as it did.
 13. Whenever I save with a required field missing or at risk, I'm told.
 14. Every flag and risk is spelled out or counted in the checks.
+15. A price in a text is never split if it fits on a line at normal width.
 
 ## Other rules
 - The required fields are those listed in src/field.stet, which aren't from any network's rules.
@@ -33,6 +35,8 @@
   character counts as two.
 - A word that's wider than its line is broken, but not inside a price or a number that fits on a line,
   or before an accent. An emoji of several characters may be parted.
+- In README.md's rule for prices, a currency sign is any that Unicode classes as one, an apostrophe is `'`
+  or `’`, and a dash between two prices may be any dash. That dash counts in the first one's width.
 - Runs of spaces and control characters print as one space, and cells are at least two spaces apart.
 - A cell that doesn't fit in the rest of a line starts a new one, and so does a value that doesn't
   fit beside its label.
@@ -65,8 +69,8 @@
 - A line at double width is filled and aligned as on paper half as wide, rounded down, and an odd column
   stays blank at the right. It takes the same 3.75 mm.
 - A marked row prints at normal width on a receipt where one of its amounts is wider than half the
-  paper, and keeps its mark. A price that's typed in a text counts too: that's a number with a `$`, or
-  with two decimals. Offers and paper go by what's printed.
+  paper, and keeps its mark. A price in a text counts too. The checks don't warn of this. Offers and
+  paper go by what's printed.
 - The preview follows each character with as many blank columns as it usually takes there. An accent
   stays on its letter, and an emoji of several characters stays whole.
 - A marked row and an unmarked one aren't offered for combining. Two marked rows make a marked one.

@@ -43,13 +43,29 @@ or not. So a required field is *at risk* if no sample lacks it, but one of those
 The checks show that with a `?`. Choosing it under `!` adds a sample sale of that kind, and the risk
 becomes a flag.
 
+The outline keeps at least six lines of an 80 by 24 window. Flags get room in the checks before risks do,
+those that don't fit are counted there, and `!` lists them all. A save warns of them too. If you save on
+the way out, the warning is printed on standard error, where it stays after the program ends.
+
+## Prices in a text
+A price that you type in a text, a label or a sale's details is never split if it fits on a line at normal
+width. A text can't always say what's a price, so this is the rule:
+- A number is digits, with single points, commas or apostrophes between them. A comma after a point and
+  two digits ends it.
+- It's a price if it has a currency sign, such as `$`, `€`, `£` or `¥`, before or after it, or if it ends in
+  two digits after its only point or its only comma. `$.50` and `$-5` are prices too.
+- Its currency sign and its minus (`-` or `−`), on either side, are part of it. A dash between two prices
+  stays with the first.
+- Only a price or an amount field makes a mark for double width give way.
+
 ## Limits
-- A price that's typed in a text with any space in it, even a no-break one, is two words. So "$ 12.50"
-  or "1 250,00" may wrap at its space.
+- A price with a space in it, even a no-break one, or with digits other than 0 to 9, may be parted. So
+  "$ 12.50" or "1 250,00" may wrap at its space, and "１，２４９" between two digits.
 - An accent that's a character of its own takes a column. On a printer that gives it none, Thai wraps
   early and its amounts stop short of the right edge.
 - Changes that are rescued after Ctrl-C or a signal go in the working folder, and not in your home
   folder. If it can't be written to they're printed, so they're lost if the terminal has closed too.
+  The copy has mode 600, except on a disk that ignores modes.
 
 ## What's proved
 These hold for any outline, sales and width, within the gaps under "Where the proofs stop". It isn't
@@ -62,10 +78,12 @@ proved that the program never panics. If it does while you're editing, the key t
 - A printed row's text has the words of its labels, texts and values, in order, and no others. A word
   is broken only if it's wider than its line, and an amount field never is. A field with no value
   that can be seen prints nothing.
-- When a word is broken, a run of characters that belong together, such as `-$1,299.50` or a letter and
-  its accent, is parted only if the run is wider than the line.
+- A price that's found in a text is never split if it fits on a line at normal width. Finding the prices
+  is only tested.
+- When a word is broken, any other run of characters that belong together, such as a number or a letter
+  and its accent, is parted only if the run is wider than the line.
 - Only a marked row prints at double width, and its lines hold half as much, rounded down. A marked row
-  prints at normal width only if one of its amounts, or a text that's taken for a price, wouldn't fit.
+  prints at normal width only if one of its amounts, or a price that's found in its texts, wouldn't fit.
 - Nothing is printed from inside a block whose condition fails.
 
 **Checks**
@@ -107,7 +125,7 @@ proved that the program never panics. If it does while you're editing, the key t
 - Unless it's told to overwrite, a save first checks that the file still holds what this run last read
   or wrote.
 - A save marks the template as saved, or goes on to quit, only once the write has succeeded.
-- Nothing else writes a file, except that rescued changes go in a new one.
+- Nothing else writes a file, except that rescued changes go in a new, private one.
 
 ## Where the proofs stop
 The claims share these definitions with the code, so they're only tested:
@@ -116,12 +134,8 @@ The claims share these definitions with the code, so they're only tested:
 - Which characters are spaces, how wide each is, and which can be seen. It's proved that printable
   ASCII can be, and that spaces, control characters and Unicode's ignorable characters, such as a
   zero-width space, can't. Whether a printer has a glyph for a character isn't known.
-- Which characters belong together, and what's taken for a price in a text.
-
-So it isn't proved that a price that you type in a label or a text stays whole, and some don't. `12.50$`
-and `-€12.50` can be split, and so can one in a list with no spaces, such as `20.00,25.00`. Other text can
-be taken for a price, such as the phone number `01.42.68.53.00`, and make a marked row print at normal
-width. REVIEWS.md has these cases.
+- Which characters belong together, and where the prices are in a text. Tests write texts from drawn
+  prices of many styles, and look for each one whole in the printed lines.
 
 The proofs end at a line's characters, and at the calls that write a file. Another program's write in
 the instant between a save's last look at the file and its replacing it can still be lost. Two runs of
@@ -131,11 +145,13 @@ this program take turns.
 - That the receipts on the screen are the printed lines, for generated templates, windows and
   selections, and when they're scrolled. That every line of a selected row can be brought into
   view, and that a dialog covers a line wholly or not at all.
-- Where a row's lines break between words, how they're aligned, and what a divider looks like. That a
-  marked row is laid out as on paper half as wide, and how the preview spaces it out.
+- Where a row's lines break between words, which good break a long word takes, how lines are aligned, and
+  what a divider looks like. That a marked row is laid out as on paper half as wide, and how the preview
+  spaces it out.
 - The paper estimate, the saving shown with an offer, and the reason given for a flag.
 - That a field is at risk just once, for its first kind and copy, and the reason given. What the checks
-  and a save say about flags and risks.
+  and a save say about flags and risks: that each is spelled out or counted, that the outline keeps its
+  six lines, and that every way of saving shows its warning.
 - Which ways of typing an amount are accepted, and what else may be typed in a sale. What a new payment,
   a copy or a sale for a risk starts with, and which sale is previewed after a change.
 - Where a move lands. For rows and blocks, that's compared with a tree, in every nesting of up to six

@@ -1,4 +1,6 @@
 # Reviews
+The three bugs below have been fixed, and the owner has settled the questions. README.md and NOTES.md say
+what holds today.
 
 ## 2027-01-09, after double width was added
 Two bugs were found, both with numbers that are typed in a text. None was found with an amount field, a
