@@ -145,9 +145,8 @@ this program take turns.
 - That the receipts on the screen are the printed lines, for generated templates, windows and
   selections, and when they're scrolled. That every line of a selected row can be brought into
   view, and that a dialog covers a line wholly or not at all.
-- Where a row's lines break between words, which good break a long word takes, how lines are aligned, and
-  what a divider looks like. That a marked row is laid out as on paper half as wide, and how the preview
-  spaces it out.
+- Where a row's lines break between words, how they're aligned, and what a divider looks like. That a
+  marked row is laid out as on paper half as wide, and how the preview spaces it out.
 - The paper estimate, the saving shown with an offer, and the reason given for a flag.
 - That a field is at risk just once, for its first kind and copy, and the reason given. What the checks
   and a save say about flags and risks: that each is spelled out or counted, that the outline keeps its

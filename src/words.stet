@@ -100,6 +100,13 @@ fn bonds_in(word: [Char]) -> List<Bond> {
     (bond is :in_price) == any each in prices_in(word) { each.start < at < each.end }
   }
 
+  // Neighbors that cling are held together, except after a price or its comma.
+  claim every at in 1..word.size {
+    if clings(word[at - 1], word[at]) and result[at] is :free {
+      any each in prices_in(word) { each.end <= at <= each.end + 1 }
+    }
+  }
+
   var bonds = List.filled(word.size + 1, Bond.free)
   for at in 1..word.size {
     if clings(word[at - 1], word[at]) { bonds[at] = :clinging }
@@ -135,8 +142,8 @@ pub fn has_price_wider_than(text: [Char], room: Room) -> Bool {
   })
 }
 
-// Whether a break there parts a run of characters that hold together more firmly than at its two
-// ends, only if that run is wider than the line.
+// Whether every run of characters that a break there would part is wider than the line. A run lies
+// between two bonds that are weaker than the broken one.
 spec fn is_fair_break(word: [Char], bonds: [Bond], at: Int, room: Room) -> Bool {
   0 < at <= word.size < bonds.size and every start in 0..at {
     every end in at + 1..word.size + 1 {
@@ -147,18 +154,36 @@ spec fn is_fair_break(word: [Char], bonds: [Bond], at: Int, room: Room) -> Bool 
   }
 }
 
-// Returns where the part that begins at `start` ends: at the last of the weakest bonds in reach.
+// Whether a part runs to the end of its word if that fits, or else to the last of the weakest bonds
+// that it could reach.
+spec fn is_best_part(word: [Char], bonds: [Bond], start: Int, end: Int, room: Room) -> Bool {
+  0 <= start < end <= word.size < bonds.size
+    and if columns_of(word[start..]) <= room {
+      end == word.size
+    } else {
+      every other in start + 1..word.size {
+        if columns_of(word[start..other]) <= room {
+          bonds[end].strength < bonds[other].strength
+            or (bonds[end].strength == bonds[other].strength and other <= end)
+        }
+      }
+    }
+}
+
+// Returns where the part that begins at `start` ends.
 fn part_end(word: [Char], bonds: [Bond], start: Size, room: Room) -> Size {
   proved require start < word.size < bonds.size
 
   claim start < result <= word.size and columns_of(word[start..result]) <= room
   claim is_fair_break(word, bonds, result, room)
+  claim is_best_part(word, bonds, start, result, room)
 
   var best = start + 1, used = 0
   for at in start..word.size {
     invariant used == columns_of(word[start..at]) and used <= room
     invariant start < best <= max(at, start + 1) and columns_of(word[start..best]) <= room
     invariant every other in start + 1..at + 1 { bonds[best].strength <= bonds[other].strength }
+    invariant every other in best + 1..at + 1 { bonds[best].strength < bonds[other].strength }
 
     used += char_columns(word[at])
     if used > room {
@@ -177,11 +202,18 @@ spec fn is_break(parts: [List<Char>], at: Int) -> Bool {
   any count in 1..parts.size + 1 { joined(parts[..count]).size == at }
 }
 
+spec fn are_best_parts(parts: [List<Char>], word: [Char], bonds: [Bond], room: Room) -> Bool {
+  every at, part in parts {
+    is_best_part(word, bonds, joined(parts[..at]).size, joined(parts[..at]).size + part.size, room)
+  }
+}
+
 // Returns the parts that a word is printed in.
 pub fn broken(word: [Char], room: Room) -> List<List<Char>> {
   claim joined(result) == word
   claim if word.size > 0 and columns_of(word) <= room { result == [word] }
   claim every part in result { 0 < columns(part) <= room }
+  claim if columns_of(word) > room { are_best_parts(result, word, bonds_in(word), room) }
 
   // What clings together is parted only if it's wider than the line by itself.
   claim every at in 1..word.size {
@@ -201,6 +233,7 @@ pub fn broken(word: [Char], room: Room) -> List<List<Char>> {
   var parts = List<List<Char>>(), start = 0
   while start < word.size {
     invariant start <= word.size and joined(parts) == word[..start]
+    invariant are_best_parts(parts, word, bonds, room)
     invariant every at in 1..word.size {
       if is_break(parts, at) { is_fair_break(word, bonds, at, room) }
     }
