@@ -181,7 +181,6 @@ fn part_end(word: [Char], bonds: [Bond], start: Size, room: Room) -> Size {
   var best = start + 1, used = 0
   for at in start..word.size {
     invariant used == columns_of(word[start..at]) and used <= room
-    invariant start < best <= max(at, start + 1) and columns_of(word[start..best]) <= room
     invariant every other in start + 1..at + 1 { bonds[best].strength <= bonds[other].strength }
     invariant every other in best + 1..at + 1 { bonds[best].strength < bonds[other].strength }
 
@@ -213,6 +212,10 @@ pub fn broken(word: [Char], room: Room) -> List<List<Char>> {
   claim joined(result) == word
   claim if word.size > 0 and columns_of(word) <= room { result == [word] }
   claim every part in result { 0 < columns(part) <= room }
+  claim if is_word(word) {
+    every part in result { is_word(part) }
+  }
+
   claim if columns_of(word) > room { are_best_parts(result, word, bonds_in(word), room) }
 
   // What clings together is parted only if it's wider than the line by itself.
