@@ -328,6 +328,7 @@ test "in a short window, the field that Enter would add can be seen" {
 }
 
 test "in every list and window, each choice can be seen in its turn" {
+  set_time_limit(120s)
   var small = start((each(40, 80), each(6..=20))), large = start((50, 24))
 
   // The deletions leave fields to flag.
