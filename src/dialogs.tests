@@ -1,5 +1,5 @@
 // These tests edit the sample sales by their keys, in a window of 80 by 24.
-import ./driver { Driver, screen_after, start, state_after }
+import ./driver { Driver, screen_after, start, start_with, state_after }
 import ./sale { Plan, Refund }
 import ./starter
 import ./template { Template }
@@ -85,8 +85,7 @@ test "an open sale shows all that's saved for it at once" {
     payment: :installments(Plan { count: 4, each: -9_999_999_999.99 }),
   }
 
-  var driver = start()
-  driver.state = App.new(Template { ..starter.first_template, sales: [sale] })
+  var driver = start_with(Template { ..starter.first_template, sales: [sale] })
   lines = driver.press("S\r").lines().map(line => line.replace("│", "").words().list().join(" "))
   expect lines[2..21] == [
     "Name Tipped credit",
@@ -224,8 +223,7 @@ test "each change is one step for undo, and previews its sale" {
 
 test "Enter alone keeps a text as it was, whatever a file put in it" (address: Text) {
   sale = Sale { ..starter.sales[0], address: "{address}\n\t\x1b " }
-  var driver = start()
-  driver.state = App.new(Template { ..starter.first_template, sales: [sale] })
+  var driver = start_with(Template { ..starter.first_template, sales: [sale] })
   _ = driver.press("S\rjjjj\r\r")
   expect driver.state.dialog == :sale(0) and driver.state.template.sales == [sale]
 }

@@ -1,4 +1,5 @@
 // These tests read the receipts back off the whole screen, and compare them with the printed lines.
+import ./driver { Driver, screen_after, start_with }
 import ./line { Align }
 import ./outline { Cell, Outline }
 import ./required
@@ -6,7 +7,6 @@ import ./sale { Sale }
 import ./sketch { Seed, nested }
 import ./starter
 import ./template { Template }
-import ./view
 
 // One row of paper on the screen. `lit` is the highlighted part of `text`, without its spaces.
 data Strip { left: Char, text: Text, lit: Text, right: Char }
@@ -133,9 +133,8 @@ fn lineup(state: App) -> List<(Sample, Width)> {
 
 // Checks every receipt on a screen of that size, and returns how many of them were too long for it.
 fn check_screen(state: App, columns: Size, rows: Size) -> Int {
-  var session = ui.Session.new((columns, rows)), shown = copy state
-  screen = session.render((edit provider) => with ui.View = edit provider { view.show(edit shown) })
-  drawn = receipts_on(screen)
+  var driver = Driver.new(state, (columns, rows))
+  drawn = receipts_on(driver.frame_after(""))
 
   // The outline takes from 24 to 48 columns.
   var room = columns - (columns - state.template.width - 3).clamp(24, 48)
@@ -239,12 +238,6 @@ test "any template is drawn as it's printed" (
   _ = check_screen(state, size.0, size.1)
 }
 
-fn screen_after(edit state: App, keys: Str, size: (Int, Int)) -> Frame {
-  var session = ui.Session.new(size)
-  session.send_keys(keys)
-  session.render((edit provider) => with ui.View = edit provider { view.show(edit state) })
-}
-
 test "a line at double width is spaced out, and an odd column stays blank" {
   (text, expected) = each(
     ("ab c", "          a b   c  "),
@@ -253,13 +246,12 @@ test "a line at double width is spaced out, and an odd column stays blank" {
   )
 
   outline = nested([(u8(0), Seed.double(:right, Cell { text }, []))])
-  var state = App.new(Template { ..starter.first_template, outline, width: 19 })
-  expect receipts_on(screen_after(edit state, "", (80, 24)))[0][0].text == expected
+  var driver = start_with(Template { ..starter.first_template, outline, width: 19 })
+  expect receipts_on(driver.frame_after(""))[0][0].text == expected
 }
 
 test "a dialog doesn't leave the end of an amount showing" {
-  var state = App.new(starter.first_template)
-  screen = screen_after(edit state, "nnnnnnf", (150, 24)).text()
+  screen = screen_after("nnnnnnf", (150, 24))
   expect screen.count("92.00") == screen.count("$1,249,992.00")
 }
 
@@ -278,12 +270,12 @@ test "under any dialog, a line of paper is seen whole or not at all" (
   size: (Columns, Rows),
   sample: u8,
 ) {
-  var state = App.new(Template { ..starter.first_template, width })
-  state.step_sample(sample)
-  state.remove()
-  covered = screen_after(edit state, each(openers), size).runs()
-  state.close()
-  bare = screen_after(edit state, "", size).runs()
+  var driver = start_with(Template { ..starter.first_template, width }, size)
+  driver.state.step_sample(sample)
+  driver.state.remove()
+  covered = driver.frame_after(each(openers)).runs()
+  driver.state.close()
+  bare = driver.frame_after("").runs()
   for at, row in covered {
     expect paper_in(row) == "" or paper_in(row) == paper_in(bare[at])
   }
@@ -297,8 +289,8 @@ fn long_row(line_count: Size) -> (u8, Seed) {
 
 test "the end of a long footer can be seen" {
   outline = Outline { entries: starter.first_outline.entries + nested([long_row(12)]).entries }
-  var state = App.new(Template { ..starter.first_template, outline, width: 18 })
-  expect screen_after(edit state, "j".repeat(30), (80, 24)).text().contains(">line-12-of-text")
+  var driver = start_with(Template { ..starter.first_template, outline, width: 18 })
+  expect driver.press("j".repeat(30)).contains(">line-12-of-text")
 }
 
 test "every line of the selected row can be seen, and all at once if there's room" {
@@ -306,26 +298,26 @@ test "every line of the selected row can be seen, and all at once if there's roo
   others = List.filled(20, (u8(0), Seed.divider))
   above = each(0, 1, 20)
   outline = nested(others[..above] + [long_row(line_count)] + others[..each(0, 20)])
-  var state = App.new(Template { ..starter.first_template, outline, width: 18 })
-  state.select_entry(above)
+  var driver = start_with(Template { ..starter.first_template, outline, width: 18 }, (60, rows))
+  driver.state.select_entry(above)
 
   // The headings, the missing fields and the status line take five rows.
   page_count = line_count.ceil_div(rows - 5)
-  first_page = screen_after(edit state, "", (60, rows))
+  first_page = driver.frame_after("")
   var seen = Set<Text>()
   for _ in 0..page_count {
-    strips = receipts_on(screen_after(edit state, "", (60, rows)))[0]
+    strips = receipts_on(driver.frame_after(""))[0]
     seen.extend(strips.filter(strip => strip.left == '>').map(strip => strip.text))
-    _ = screen_after(edit state, "p", (60, rows))
+    _ = driver.press("p")
   }
 
   expect seen.size == line_count
-  expect receipts_on(screen_after(edit state, "", (60, rows))) == receipts_on(first_page)
+  expect receipts_on(driver.frame_after("")) == receipts_on(first_page)
 }
 
 test "a tall row is shown from its top when it's selected" {
   outline = nested([long_row(40), long_row(40)])
-  var state = App.new(Template { ..starter.first_template, outline, width: 18 })
-  expect not screen_after(edit state, "p", (80, 24)).text().contains(">line-1-of")
-  expect screen_after(edit state, each("j", "J"), (80, 24)).text().contains(">line-1-of")
+  var driver = start_with(Template { ..starter.first_template, outline, width: 18 })
+  expect not driver.press("p").contains(">line-1-of")
+  expect driver.press(each("j", "J")).contains(">line-1-of")
 }

@@ -1,5 +1,5 @@
 // These tests meet risks on the screen, and choose them.
-import ./driver { Driver, screen_after, start }
+import ./driver { Driver, screen_after, start, start_with }
 import ./outline
 import ./sale { Condition, Refund, Sale }
 import ./starter
@@ -107,15 +107,12 @@ test "risks come after flags, and a save warns of both" {
 
 // Leaves only "Small credit", with every row in "If credit".
 fn with_many_risks(size: (Int, Int)) -> Driver {
-  var driver = start(size)
   block = outline.Entry { depth: 0, part: :block(:credit) }
   enclosed = outline.Outline {
     entries: [block] + outline.deepened(starter.first_outline.entries, 1),
   }
 
-  driver.state =
-    App.new(template.Template { width: 32, outline: enclosed, sales: [starter.sales[0]] })
-  driver
+  start_with(template.Template { width: 32, outline: enclosed, sales: [starter.sales[0]] }, size)
 }
 
 test "each risk is spelled out or counted, and the outline keeps some room" {
@@ -195,8 +192,7 @@ test "whatever is wrong, the outline has six lines and the checks account for it
 ) {
   // With few sales, what's misplaced is more often a risk than a flag.
   sales = each(starter.sales, [starter.sales[0]], [starter.sales[4]])
-  var driver = start((80, 24 + each(0, extra_rows % 20)))
-  driver.state = slipped(slips, sales, width)
+  var driver = Driver.new(slipped(slips, sales, width), (80, 24 + each(0, extra_rows % 20)))
   screen = driver.press("")
   expect outline_lines(screen) >= 6
 

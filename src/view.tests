@@ -1,4 +1,4 @@
-import ./driver { screen_after, start, state_after }
+import ./driver { screen_after, start, start_with, state_after }
 import ./moves { Direction }
 import ./outline { Place }
 import ./sale { Sale }
@@ -128,8 +128,8 @@ test "a required field that slips into a block is flagged at once" {
 
 test "a value that can't be seen is flagged, in the last sale as in any other" {
   unapproved = Sale { ..starter.sales[0], share: 0, approval_code: "\u{200b}" }
-  var driver = start((160, 30))
-  driver.state = App.new(Template { ..starter.first_template, sales: starter.sales + [unapproved] })
+  sales = starter.sales + [unapproved]
+  var driver = start_with(Template { ..starter.first_template, sales }, (160, 30))
   screen = driver.press("!\r")
   expect screen.contains("Approval code is missing from 2 samples")
     and screen.contains("has no value")
