@@ -1,8 +1,11 @@
 // These tests edit the sample sales by their keys, in a window of 80 by 24.
 import ./driver { Driver, screen_after, start, start_with, state_after }
+import ./keystrokes { pay_by, to_detail, to_item, to_payment, to_sale }
 import ./sale { Plan, Refund }
 import ./starter
 import ./template { Template }
+
+const open_installments = "S" + to_sale("Installments") + "\r"
 
 fn sale_names(state: App) -> List<Text> { state.template.sales.map(sale => sale.name) }
 
@@ -28,7 +31,7 @@ test "after a deletion, the next sale is previewed, or else the last" {
   expect state_after("Sjx").sample().title() == "Installments, customer copy"
   expect state_after("nSj\x1b[3~").sample().title() == "Installments, merchant copy"
 
-  screen = screen_after("Sjjjjx\x1b")
+  screen = screen_after("S" + to_sale("Refund") + "x\x1b")
   expect screen.contains("Large sale, customer copy") and screen.contains("32 wide: 136.1 m")
   expect screen.contains("No required field is missing")
 }
@@ -120,7 +123,7 @@ test "in a narrow window, an open sale shows an amount whole or not at all" {
   columns = each(8..=50)
   var driver = start((columns, 24))
   driver.state.change_sale(0, Sale { ..starter.sales[0], total: -9_999_999_999.99 })
-  line = driver.highlight_after("S\r" + "j".repeat(15))
+  line = driver.highlight_after("S\r" + to_detail(:total))
 
   // The dialog takes five of the columns.
   expect if columns >= 23 { line.contains("-$9,999,999,999.99") } else { not line.contains("9") }
@@ -128,7 +131,7 @@ test "in a narrow window, an open sale shows an amount whole or not at all" {
 
 test "in a small window, each line of an open sale can be seen in its turn" {
   var small = start((each(40, 80), each(6, 7, 12, 20))), large = start()
-  var keys = "Sjj\r"
+  var keys = open_installments
   for _ in 0..19 {
     expect small.highlight_after(keys).words().list() == large.highlight_after(keys).words().list()
     keys = "j"
@@ -137,7 +140,7 @@ test "in a small window, each line of an open sale can be seen in its turn" {
 
 test "Esc goes back one dialog at a time, to the line that was chosen" {
   var driver = start()
-  _ = driver.press("Sjjjj\r")
+  _ = driver.press("S" + to_sale("Refund") + "\r")
   title = each("Payment", "Total")
   driver.choose_line(title)
   _ = driver.press("j")
@@ -177,7 +180,7 @@ test "what's refused gets a reason, and changes nothing" {
   )
 
   var driver = start()
-  _ = driver.press(if title == "Installment count" { "Sjj\r" } else { "S\r" })
+  _ = driver.press(if title == "Installment count" { open_installments } else { "S\r" })
   expect driver.retype(title, typed).contains(reason)
   expect driver.leave_sales().contains("Sample 1 of 10")
   expect driver.state.template.value == starter.first_template and driver.state.past.is_empty()
@@ -190,7 +193,7 @@ test "the receipts, paper and flags follow a tip, a payment and an approval code
   expect tipped.contains(" $4.75│") and tipped.contains("32 wide: 140.6 m")
   expect driver.change("Tip", "").contains("32 wide: 136.4 m")
 
-  _ = driver.press("S\rjj\rj\r")
+  _ = driver.press("S\r" + pay_by(:installments))
   screen = driver.leave_sales()
   expect screen.contains("INSTALLMENT SALE") and screen.contains("32 wide: 144.8 m")
   expect screen.contains("│Payments                       2│")
@@ -201,16 +204,16 @@ test "the receipts, paper and flags follow a tip, a payment and an approval code
 }
 
 test "a new payment starts afresh, and the one that a sale has is kept" {
-  expect state_after("S\rjj\rjj\r").template.sales[0]
+  expect state_after("S\r" + pay_by(:refund)).template.sales[0]
     == Sale { ..starter.sales[0], payment: :refund(Refund { original_receipt: "000000" }) }
-  expect state_after("Sjj\rjj\rk\r").template.sales[2]
+  expect state_after(open_installments + pay_by(:credit)).template.sales[2]
     == Sale { ..starter.sales[2], payment: :credit }
-  expect state_after("S" + "j".repeat(each(0..5)) + "\rjj\r\r").past.is_empty()
+  expect state_after(list_at(each(0..5)) + "\r" + to_payment + "\r\r").past.is_empty()
 }
 
 test "each change is one step for undo, and previews its sale" {
   var driver = start()
-  _ = driver.press("Sjj\r")
+  _ = driver.press(open_installments)
   driver.choose_line("Signed")
   signed = Sale { ..starter.sales[2], is_signed: true }
   expect driver.state.sample().sale == signed
@@ -224,7 +227,7 @@ test "each change is one step for undo, and previews its sale" {
 test "Enter alone keeps a text as it was, whatever a file put in it" (address: Text) {
   sale = Sale { ..starter.sales[0], address: "{address}\n\t\x1b " }
   var driver = start_with(Template { ..starter.first_template, sales: [sale] })
-  _ = driver.press("S\rjjjj\r\r")
+  _ = driver.press("S\r" + to_detail(:address) + "\r\r")
   expect driver.state.dialog == :sale(0) and driver.state.template.sales == [sale]
 }
 
@@ -284,7 +287,7 @@ test "editing sales agrees with a plain list of them" (steps: List<SaleStep>) {
 }
 
 // The keys that list the sales, and select the one at that position.
-fn list_at(at: Size) -> Text { "S\x1b[H" + "j".repeat(at) }
+fn list_at(at: Size) -> Text { "S" + to_item(at) }
 
 test "no keys or clicks in the sales' dialogs change the outline" (choices: List<u8>) {
   var driver = start()

@@ -4,6 +4,7 @@ import io
 import sockets { FakeSignals }
 import system { FakeDisk, FakeEnv, FakeLog, FakeStdin, FakeStdout }
 import unix { FakeTerminal }
+import ./keystrokes { hide_original_receipt, hide_total, to_detail }
 import ./sale { Sale }
 import ./starter
 import ./template { Template }
@@ -46,7 +47,8 @@ test "a template is saved, and opened again" {
 }
 
 test "a sale that was copied and changed is saved, and opened again" {
-  expect run_typing(["Sc\rjjjjj\r\x15LANE-0412\r", "\x1b", "\x1b", "s", "q"]) == 0
+  retype_in_a_copy = "Sc\r" + to_detail(:terminal) + "\r\x15LANE-0412\r"
+  expect run_typing([retype_in_a_copy, "\x1b", "\x1b", "s", "q"]) == 0
   duplicate = Sale { ..starter.sales[0], name: "Small credit 2", share: 0, terminal: "LANE-0412" }
   edited = Template {
     ..starter.first_template,
@@ -72,13 +74,10 @@ test "a template that lacks a required field is saved with a warning" {
 }
 
 test "a template with a field at risk is saved with a warning, and with no more sales" {
-  expect run_typing(["j".repeat(8) + "bjjjjj\rs", "q"]) == 0
+  expect run_typing([hide_original_receipt + "s", "q"]) == 0
   expect Stdout.out.contains("Saved, with 1 required field at risk.")
   expect saved_in("receipt.json")?.sales == starter.sales
 }
-
-// Slips [Total] into "If tipped".
-const hide_total = "j".repeat(15) + "L"
 
 test "a save on the way out leaves its warning behind" {
   expect run_typing([hide_total + "q", "s"]) == 0 and saved_in("receipt.json") is not none

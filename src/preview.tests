@@ -1,5 +1,6 @@
 // These tests read the receipts back off the whole screen, and compare them with the printed lines.
 import ./driver { Driver, screen_after, start_with }
+import ./keystrokes { to_entry, to_last, to_payment }
 import ./line { Align }
 import ./outline { Cell, Outline }
 import ./required
@@ -259,9 +260,26 @@ fn paper_in(row: [tui.Run]) -> Text {
   row.filter(run => is_paper(run)).map(run => run.text).join("")
 }
 
+// The first row is gone, so the block is one above its usual place.
+const edit_a_block = to_entry(:block(:refund)) + "ke"
+
 // These open each kind of dialog, once a required field has been deleted.
 const openers: List<Text> = [
-  "f", "r", "r\r", "e", "b", "jjjjjje", "!", "c", "m", "m\r", "S", "S\r", "S\r\r", "S\rjj\r", "?",
+  "f",
+  "r",
+  "r\r",
+  "e",
+  "b",
+  edit_a_block,
+  "!",
+  "c",
+  "m",
+  "m\r",
+  "S",
+  "S\r",
+  "S\r\r",
+  "S\r" + to_payment + "\r",
+  "?",
   "q",
 ]
 
@@ -290,7 +308,7 @@ fn long_row(line_count: Size) -> (u8, Seed) {
 test "the end of a long footer can be seen" {
   outline = Outline { entries: starter.first_outline.entries + nested([long_row(12)]).entries }
   var driver = start_with(Template { ..starter.first_template, outline, width: 18 })
-  expect driver.press("j".repeat(30)).contains(">line-12-of-text")
+  expect driver.press(to_last).contains(">line-12-of-text")
 }
 
 test "every line of the selected row can be seen, and all at once if there's room" {

@@ -1,5 +1,6 @@
 // These tests meet risks on the screen, and choose them.
 import ./driver { Driver, screen_after, start, start_with }
+import ./keystrokes { enclose, hide_original_receipt, to_detail, to_last, to_row, to_sale }
 import ./outline
 import ./sale { Condition, Refund, Sale }
 import ./starter
@@ -21,9 +22,6 @@ fn Driver.notice_of_saving(edit self) -> Text {
   @state.mark_saved()
   @state.notice
 }
-
-// Puts the [Original receipt] row in a new "If signed" block.
-const hide_original_receipt = "j".repeat(8) + "bjjjjj\r"
 
 const unsigned_refund_risk = `Original receipt would be missing from "Refund, no tip, unsigned", customer copy: inside "If signed"`
 
@@ -58,8 +56,9 @@ test "choosing a risk adds a sale that makes it a flag, and one u takes that bac
 
 test "a risk for a payment that no sale has is shown by a copy of the first sale" {
   var driver = start()
-  expect checks_in(driver.press("Sjjjjx\x1b")).starts_with("✓ No required field is missing")
-  expect checks_in(driver.press("j".repeat(8) + "x")).contains(
+  expect checks_in(driver.press("S" + to_sale("Refund") + "x\x1b"))
+    .starts_with("✓ No required field is missing")
+  expect checks_in(driver.press(to_row(:original_receipt) + "x")).contains(
     `Original receipt would be missing from "Refund, no tip, unsigned", customer copy: not in the outline`
   )
 
@@ -76,7 +75,7 @@ test "a risk for a payment that no sale has is shown by a copy of the first sale
 fn with_two_risks(size: (Int, Int) = (80, 24)) -> Driver {
   var driver = start(size)
   _ = driver.press("Sjxxxx\x1b")
-  _ = driver.press("j".repeat(22) + "bjjjj\r" + "k".repeat(7) + "b\r")
+  _ = driver.press(enclose(:signature, :tipped) + enclose(:total, :credit))
   driver
 }
 
@@ -86,7 +85,7 @@ const total_risk =
 const signature_risk =
   `Signature line would be missing from "Credit, no tip, signed", merchant copy: inside "If tipped"`
 
-const empty_terminal = "S\rjjjjj\r\x15\r"
+const empty_terminal = "S\r" + to_detail(:terminal) + "\r\x15\r"
 
 test "risks come after flags, and a save warns of both" {
   var driver = with_two_risks()
@@ -100,7 +99,7 @@ test "risks come after flags, and a save warns of both" {
 
   // The last one that's listed is on the merchant's copy.
   expect driver.highlight_after("!") == flag
-  _ = driver.press("jj\r")
+  _ = driver.press(to_last + "\r")
   expect driver.state.sample().title() == "Credit, no tip, signed, merchant copy"
   expect driver.state.selected_cell().field == :signature
 }
@@ -155,9 +154,13 @@ fn tally(screen: Str, sign: Str) -> (Int, Int) {
   (counts.count(count => count is none), counts.filter_map(count => count).sum())
 }
 
+// Deleting these two rows loses the date, the time and the merchant's name.
+const three_flags_and_a_risk =
+  hide_original_receipt + to_row(:date) + "x" + to_row(:merchant_name) + "x"
+
 test "three flags and a risk leave the outline six lines" {
   var driver = start()
-  _ = driver.press("ww" + hide_original_receipt + "\x1b[Hxjjx")
+  _ = driver.press("ww" + three_flags_and_a_risk)
   driver.state.set_width(each(32, 42, 48, 53, 80))
   screen = driver.press("")
   expect outline_lines(screen) >= 6

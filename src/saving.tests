@@ -5,6 +5,7 @@ import extra/tui
 import server/scenarios {
   HostProcess, becomes_true, read_file, remove_file, start_command, write_file,
 }
+import ./keystrokes { hide_original_receipt, hide_total }
 import ./main
 import ./starter
 import ./template
@@ -141,10 +142,6 @@ test "a save doesn't replace an overwrite that's made at the same moment" with s
     expect saved_width() == 33
   })
 }
-
-// The first slips [Total] into "If tipped", and the second puts [Original receipt] in "If signed".
-const hide_total = "\x1b[H" + "j".repeat(15) + "L"
-const hide_original_receipt = "\x1b[H" + "j".repeat(8) + "bjjjjj\r"
 
 // Returns what a designer leaves on the terminal when it ends, all of which is from standard error.
 fn left_behind(designer: HostProcess) -> Text {

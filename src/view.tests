@@ -1,13 +1,13 @@
 import ./driver { screen_after, start, start_with, state_after }
+import ./edits
+import ./keystrokes {
+  choose, down, enclose, hide_total, left, right, to_addition, to_entry, to_item, to_row,
+}
 import ./moves { Direction }
-import ./outline { Place }
+import ./outline { Cell, Place }
 import ./sale { Sale }
 import ./starter
 import ./template { Template }
-
-const down = "\x1b[B"
-const right = "\x1b[C"
-const left = "\x1b[D"
 
 test "the outline is beside a receipt" {
   screen = screen_after("")
@@ -40,7 +40,8 @@ test "a receipt is never shown clipped" {
 
 test "a long receipt follows the selection" {
   expect not screen_after("", (80, 12)).contains("Thank you!  ")
-  expect screen_after("j".repeat(25), (80, 12)).contains(">           Thank you!")
+  expect screen_after(to_entry(edits.row_of(Cell { text: "Thank you!" })), (80, 12))
+    .contains(">           Thank you!")
 }
 
 test "the arrows select a row, and then its cells" {
@@ -51,17 +52,17 @@ test "the arrows select a row, and then its cells" {
 }
 
 test "the receipt is laid out again after every move" {
-  expect screen_after("jjjlL").contains(">08:15                 2027-01-09│")
-  expect screen_after("jjjllJ").contains(">08:15                 Term T0412│")
-  expect screen_after("jjjllo").contains(">08:15                           │")
+  expect screen_after(to_row(:date) + "lL").contains(">08:15                 2027-01-09│")
+  expect screen_after(to_row(:date) + "llJ").contains(">08:15                 Term T0412│")
+  expect screen_after(to_row(:date) + "llo").contains(">08:15                           │")
   expect screen_after("K").contains("That's already at the top.")
 }
 
 test "a goes round the alignments" {
-  expect screen_after("jjjja").contains(">Term T0412                      │")
-  expect screen_after("jjjjaa").contains(">           Term T0412           │")
-  expect screen_after("jjjjaaa").contains(">                      Term T0412│")
-  expect state_after("jjjjaaaa").template.value == starter.first_template
+  expect screen_after(to_row(:terminal) + "a").contains(">Term T0412                      │")
+  expect screen_after(to_row(:terminal) + "aa").contains(">           Term T0412           │")
+  expect screen_after(to_row(:terminal) + "aaa").contains(">                      Term T0412│")
+  expect state_after(to_row(:terminal) + "aaaa").template.value == starter.first_template
 }
 
 test "a notice goes when an arrow moves the selection" {
@@ -74,7 +75,8 @@ test "the hint about combining fits beside wide paper" {
 
 test "Shift and an arrow moves too" {
   expect state_after("\x1b[1;2B\x1b[1;2B\x1b[1;2A").template == state_after("J").template
-  expect state_after("jjjl\x1b[1;2C").template == state_after("jjjlL").template
+  expect state_after(to_row(:date) + "l\x1b[1;2C").template
+    == state_after(to_row(:date) + "lL").template
 }
 
 test "moves can be undone and redone" {
@@ -86,7 +88,8 @@ test "moves can be undone and redone" {
 
 test "a field is picked from a list" {
   expect screen_after("f" + down.repeat(17)).contains("required for refunds")
-  expect screen_after("jjjjf" + "j".repeat(8) + "\r").contains(">Term T0412                  VISA│")
+  expect screen_after(to_row(:terminal) + "f" + to_addition(:card_brand) + "\r")
+    .contains(">Term T0412                  VISA│")
   expect state_after("fj\x1b").template.value == starter.first_template
 }
 
@@ -97,15 +100,16 @@ test "a text is typed into a new row, where letters aren't commands" {
 }
 
 test "a label is edited, and may be empty" {
-  expect screen_after("jjjje\x15Till\r").contains(">Till                       T0412│")
-  expect screen_after("jjjj\r\x15\r").contains(">T0412                           │")
+  expect screen_after(to_row(:terminal) + "e\x15Till\r")
+    .contains(">Till                       T0412│")
+  expect screen_after(to_row(:terminal) + "\r\x15\r").contains(">T0412                           │")
 }
 
 test "a row in a new block is printed only for some sales" {
-  expect not screen_after("jbjj\r").contains("Mill St")
-    and screen_after("jbjj\rN").contains("Mill St")
-  expect screen_after("jbjj\rekk\r").contains("Mill St")
-  expect state_after("jbjj\rB").template.value == starter.first_template
+  expect not screen_after(enclose(:address, :refund)).contains("Mill St")
+    and screen_after(enclose(:address, :refund) + "N").contains("Mill St")
+  expect screen_after(enclose(:address, :refund) + "e" + choose(:credit)).contains("Mill St")
+  expect state_after(enclose(:address, :refund) + "B").template.value == starter.first_template
 }
 
 test "an empty outline can be built up again" {
@@ -114,16 +118,14 @@ test "an empty outline can be built up again" {
   expect screen_after(emptied + "b\rfj\r").contains("│ ✗[Merchant name]")
 }
 
-const to_total = "j".repeat(15)
-
 test "a required field that slips into a block is flagged at once" {
   expect screen_after("").contains("No required field is missing")
-  screen = screen_after(to_total + "L")
+  screen = screen_after(hide_total)
   expect screen.contains("✗ Total is missing from 8 samples: inside")
     and screen.contains(`"If tipped"`)
   expect screen.contains("│ ✗[Total]") and screen.contains("✗ Missing Total")
-  expect not screen_after(to_total + "Lnn").contains("✗ Missing Total")
-  expect screen_after(to_total + "Lu").contains("No required field is missing")
+  expect not screen_after(hide_total + "nn").contains("✗ Missing Total")
+  expect screen_after(hide_total + "u").contains("No required field is missing")
 }
 
 test "a value that can't be seen is flagged, in the last sale as in any other" {
@@ -137,16 +139,18 @@ test "a value that can't be seen is flagged, in the last sale as in any other" {
 }
 
 test "! goes to a flagged field, and to a sample that lacks it" {
-  state = state_after(to_total + "bjjj\rkkkk!\r")
+  state = state_after(enclose(:total, :not_refund) + to_row(:merchant_name) + "!\r")
   expect state.selected == Place { entry: 16, cell: 0 } and state.sample_index == 8
   expect screen_after("x!\r").contains("Press f or r to add Merchant name.")
   expect screen_after("x".repeat(30)).contains("✗ 12 more")
 }
 
+const add_blank_line = "r" + to_item(2) + "\r"
+
 test "paper use follows the outline" {
   expect screen_after("").contains("32 wide: 136.4 m")
     and screen_after("").contains("13 lines, 64 mm")
-  expect screen_after("rjj\r").contains("32 wide: 143.9 m")
+  expect screen_after(add_blank_line).contains("32 wide: 143.9 m")
 }
 
 test "paper use follows the mix of sales" {
@@ -162,7 +166,7 @@ test "paper use follows the mix of sales" {
 test "c combines two rows, and the paper that it promised is saved" {
   expect screen_after("c").contains("Terminal + Receipt number")
   expect screen_after("c").contains("saves 7.5 m")
-  screen = screen_after("jjjjc\r")
+  screen = screen_after(to_row(:terminal) + "c\r")
   expect screen.contains(">Term T0412            No. 004217│")
     and screen.contains("32 wide: 128.9 m")
 }
@@ -175,12 +179,13 @@ test "the offers follow the width" {
 
 test "d marks a row for double width, and takes the mark off again" {
   var driver = start()
-  screen = driver.press(to_total + "d")
+  screen = driver.press(to_row(:total) + "d")
   expect screen.count("2x spread") == 1 and screen.contains(">T O T A L             $ 4 . 7 5 │")
   expect screen.contains("No required field is missing") and screen.contains("5 rows to combine")
   expect screen.contains("13 lines") and screen.contains("unsaved")
   expect driver.press("nnnn").contains(">T O T A L     $ 1 , 2 9 9 . 0 0 │")
-  expect driver.press("NNNNd") == screen_after(to_total) and not driver.state.has_unsaved_changes()
+  expect driver.press("NNNNd") == screen_after(to_row(:total))
+    and not driver.state.has_unsaved_changes()
 }
 
 test "a long name at double width takes more lines, and more paper" {
@@ -195,17 +200,17 @@ test "a long name at double width takes more lines, and more paper" {
 }
 
 test "at double width, an odd column stays blank at the right" {
-  expect screen_after("jjjjjjd+nnnn").contains(">I N S T A L L M E N T   S A L E  │")
-  expect screen_after("jjjjjjd+NN").contains(">          R E F U N D            │")
+  expect screen_after(to_row(:sale_type) + "d+nnnn").contains(">I N S T A L L M E N T   S A L E  │")
+  expect screen_after(to_row(:sale_type) + "d+NN").contains(">          R E F U N D            │")
 }
 
 test "two marked rows are combined into a marked one" {
   var driver = start((100, 30))
   expect driver.press("ww").contains("6 rows to combine")
-  expect driver.press("jjjjd").contains("4 rows to combine")
-  screen = driver.press("jd")
+  expect driver.press(to_row(:terminal) + "d").contains("4 rows to combine")
+  screen = driver.press(to_row(:receipt_number) + "d")
   expect screen.contains("4 rows to combine") and screen.contains("48 wide: 133.1 m")
-  expect driver.highlight_after("kc").contains("Terminal + Receipt number")
+  expect driver.highlight_after(to_row(:terminal) + "c").contains("Terminal + Receipt number")
   expect driver.press("\r").contains("48 wide: 125.6 m") and driver.state.entries()[4].is_double()
   for _ in 0..10 {
     expect driver.press("n").contains(">T e r m   T 0 4 1 2         N o .   0 0 4 2 1 7 │")
@@ -214,7 +219,7 @@ test "two marked rows are combined into a marked one" {
 
 test "d on a cell marks its row, and the cell keeps the mark in a row of its own" {
   var driver = start()
-  screen = driver.press("jjjlld")
+  screen = driver.press(to_row(:date) + "lld")
   expect screen.contains(">2 0 2 7 - 0 1 - 0 9             │")
   expect screen.contains(">0 8 : 1 5                       │")
   expect screen.contains("32 wide: 143.9 m")
@@ -225,8 +230,8 @@ test "d on a cell marks its row, and the cell keeps the mark in a row of its own
 }
 
 test "d on anything but a row changes nothing" {
-  // These select a divider, a block and a blank line, and empty the outline.
-  keys = each("jj", "j".repeat(7), "j".repeat(21), "x".repeat(30))
+  // The last of these empties the outline.
+  keys = each(to_entry(:divider), to_entry(:block(:refund)), to_entry(:blank), "x".repeat(30))
   expect screen_after(keys + "d").contains("Select a row first.")
   expect state_after(keys + "d").template == state_after(keys).template
   expect state_after(keys + "d").past == state_after(keys).past
@@ -239,7 +244,7 @@ test "d doesn't mark a row from inside a dialog" {
 
 test "an amount that's too wide to double is previewed whole" {
   var driver = start()
-  expect driver.press(to_total + "dwww").contains(">T O T A L     $ 4 . 7 5 │")
+  expect driver.press(to_row(:total) + "dwww").contains(">T O T A L     $ 4 . 7 5 │")
   expect driver.press("nnnnnn").contains(">TOTAL      $1,249,992.00│")
 }
 
@@ -247,7 +252,7 @@ test "a marked address with a phone number takes the same paper, with dots or wi
   var driver = start()
   address = each("Tel. 01-42-68-53-00", "Tel. 01.42.68.53.00")
   driver.state.change_sale(0, Sale { ..starter.sales[0], address })
-  screen = driver.press("wwwjd")
+  screen = driver.press("www" + to_row(:address) + "d")
   expect screen.contains("24 wide, 15 lines") and screen.contains("24 wide: 153.9 m")
 }
 
@@ -324,7 +329,8 @@ test "undo and redo agree with a plain list of templates" (steps: List<Step>) {
 
 test "in a short window, the field that Enter would add can be seen" {
   var driver = start((80, 12))
-  expect driver.highlight_after("f" + "j".repeat(15)).contains("[Installment count]")
+  expect driver.highlight_after("f" + to_addition(:installment_count))
+    .contains("[Installment count]")
 }
 
 test "in every list and window, each choice can be seen in its turn" {
