@@ -302,3 +302,26 @@ test "no keys or clicks in the sales' dialogs change the outline" (choices: List
   while not driver.state.past.is_empty() { driver.state.undo() }
   expect driver.state.template.value == starter.first_template
 }
+
+test "a share that's changed under m leaves the preview where it was" {
+  var driver = start()
+  expect driver.highlight_after("m" + to_sale("Refund") + "\r\x15400\r").words().list().join(" ")
+    == "Refund 400 of 1,360 sales"
+
+  screen = driver.press("\x1b")
+  expect screen.contains("32 wide: 138.0 m") and screen.contains("Sample 1 of 10")
+}
+
+test "the same change under S previews its sale" {
+  var driver = start()
+  _ = driver.press("S" + to_sale("Refund") + "\r")
+  _ = driver.retype("Share of the mix", "400")
+  screen = driver.leave_sales()
+  expect screen.contains("32 wide: 138.0 m") and screen.contains("Sample 9 of 10")
+  expect driver.state.template == state_after("m" + to_sale("Refund") + "\r\x15400\r").template
+}
+
+test "Esc at a share closes the mix too" {
+  state = state_after("m\r\x1b")
+  expect state.dialog is none and not state.has_unsaved_changes()
+}

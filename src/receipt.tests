@@ -165,6 +165,15 @@ test "a dash between two prices stays with the first" {
     == ["2x Gift cards", "2x $10.00-", "2x $500.00"]
 }
 
+test "a currency sign between two numbers stays with its own" {
+  expect typed_lines("5€10€15€20€25€", true) == ["2x 5€10€15€20€", "2x 25€"]
+  expect typed_lines("$5$10$15$20$25", true) == ["2x $5$10$15$20", "2x $25"]
+}
+
+test "a point stays with the digits that follow it" {
+  expect typed_lines("Tel.01.42.68.53.00", true) == ["2x Tel", "2x .01.42.68.53", "2x .00"]
+}
+
 test "a mark gives way to a price in any currency" {
   price = each("1,249,992.00$", "¥1,249,992,000", "1.249.992,00€", "$1,249,992.00")
   expect typed_lines(price, true) == [price]

@@ -174,6 +174,17 @@ test "three flags and a risk leave the outline six lines" {
   )
 }
 
+test "even a tall window spells out only two flags, and a cramped one counts them all" {
+  expect checks_in(screen_after(three_flags_and_a_risk, (80, 60))).starts_with(
+    "✗ Merchant name is missing from 10 samples: not in the outline "
+      + "✗ Date is missing from 10 samples: not in the outline "
+      + "✗ 1 more (!) ? 1 at risk (!) ↓"
+  )
+
+  expect checks_in(screen_after(three_flags_and_a_risk + "+".repeat(53 - 32)))
+    .starts_with("✗ 3 missing (!) ? 1 at risk (!) ↓")
+}
+
 // A change to one of the starter's rows or blocks.
 type Slip = delete(u8) | enclose(u8, Condition)
 

@@ -1,7 +1,7 @@
 import ./driver { screen_after, start, start_with, state_after }
 import ./edits
 import ./keystrokes {
-  choose, down, enclose, hide_total, left, right, to_addition, to_entry, to_item, to_row,
+  choose, down, enclose, hide_total, left, right, to_addition, to_entry, to_item, to_last, to_row,
 }
 import ./moves { Direction }
 import ./outline { Cell, Place }
@@ -171,6 +171,21 @@ test "c combines two rows, and the paper that it promised is saved" {
     and screen.contains("32 wide: 128.9 m")
 }
 
+test "the list of offers starts at the next one below, or else at the first" {
+  below = screen_after(to_row(:total) + "c\r")
+  expect below.contains("[Installment count] [Installment") and below.contains("32 wide: 135.0 m")
+
+  first = screen_after(to_last + "c\r")
+  expect first.contains("[Date] [Time] [Terminal]") and first.contains("32 wide: 128.9 m")
+}
+
+test "a spread row and a centered one are combined into a spread one" {
+  var driver = start()
+  expect driver.press(to_row(:receipt_number) + "c\r")
+    .contains(">No. 004217           CREDIT SALE│")
+  expect driver.state.entries()[5].part is :row(row) and row.align is :spread
+}
+
 test "the offers follow the width" {
   expect screen_after("c").contains("Subtotal + Tip")
   expect not screen_after("wwwc").contains("Subtotal + Tip")
@@ -254,6 +269,23 @@ test "a marked address with a phone number takes the same paper, with dots or wi
   driver.state.change_sale(0, Sale { ..starter.sales[0], address })
   screen = driver.press("www" + to_row(:address) + "d")
   expect screen.contains("24 wide, 15 lines") and screen.contains("24 wide: 153.9 m")
+}
+
+test "a key that's refused changes nothing, and says why just once" {
+  (selection, key, notice) = each(
+    (to_row(:merchant_name), "B", "Select a block first."),
+    (to_row(:merchant_name), "o", "Select one of several cells in a row first."),
+    (to_row(:merchant_name), "u", "There's nothing to undo."),
+    (to_row(:merchant_name), "!", "No required field is missing."),
+    (to_entry(:divider), "e", "There's nothing to edit there."),
+    (to_entry(:divider), "a", "Select a row first."),
+  )
+
+  var driver = start()
+  before = driver.press(selection).lines().map(line => "{line}")
+  after = driver.press(key.repeat(each(1, 2))).lines().map(line => "{line}")
+  expect after == before[..before.size - 1] + ["{notice}"]
+  expect driver.state.template.value == starter.first_template and driver.state.past.is_empty()
 }
 
 test "? lists every key" {
