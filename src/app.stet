@@ -2,6 +2,7 @@
 import ./combine
 import ./detail { Detail }
 import ./edits
+import ./measure { Width }
 import ./moves { Changed, Direction }
 import ./outline { Cell, Entry, Part, Place }
 import ./required { Cause, Flag }
@@ -9,7 +10,6 @@ import ./review { Review }
 import ./risk { Risk }
 import ./sale { Condition, Sale, Sample }
 import ./template { Sales, Template }
-import ./words { Width }
 
 // What differs among the receipts that are previewed side by side.
 pub type Comparison = sample | width
@@ -126,7 +126,7 @@ pub fn App.switch_comparison(edit self) {
 
 pub fn App.set_width(edit self, characters: Int) {
   width = Width.of(characters) else {
-    @notice = "Paper is from {words.narrowest} to {words.widest} characters wide."
+    @notice = "Paper is from {measure.narrowest} to {measure.widest} characters wide."
     return
   }
 

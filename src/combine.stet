@@ -1,9 +1,9 @@
 // Finds neighboring rows that could share a line.
+import ./measure { Width }
 import ./outline { Cell, Entry, Outline, Row, copies_of, is_hider }
 import ./paper
 import ./receipt
 import ./sale { Sample }
-import ./words { Width }
 
 // The row at `entry` and the next one could be combined. `saving` is in millimeters per thousand
 // sales.

@@ -1,7 +1,7 @@
 // The details of a sale that a designer types, and what's accepted for each.
 import ./money { Amount }
 import ./sale { InstallmentCount, Plan, Refund, Sale }
-import ./words
+import ./visible
 
 pub table Detail     | title: Str {
   sale_name          | "Name"
@@ -85,7 +85,7 @@ pub fn Detail.typed_into(self, sale: Sale, typed: Str) -> Sale {
   var changed = copy sale
   match self {
     :sale_name => {
-      if not words.can_be_seen(typed.char_list()) { fail Refusal.no_name }
+      if not visible.can_be_seen(typed.char_list()) { fail Refusal.no_name }
       changed.name = typed
     }
     :share => changed.share = parse_share(typed) else fail Refusal.bad_share

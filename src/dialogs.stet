@@ -10,7 +10,7 @@ import ./outline { Cell }
 import ./paper
 import ./review_panes
 import ./sale { Condition, Method, Sale }
-import ./words
+import ./visible
 
 const muted = Style { dim: true }
 const contents_columns = 76
@@ -146,7 +146,7 @@ fn prompt(edit state: App, objection: fn(Str) -> Text?) -> Bool {
 // A label may be blank, but a fixed text that's blank would print nothing.
 fn prompt_for_text(edit state: App, may_be_blank: Bool) -> Bool {
   prompt(edit state, typed => {
-    if may_be_blank or words.can_be_seen(typed.char_list()) { none } else { "Type something." }
+    if may_be_blank or visible.can_be_seen(typed.char_list()) { none } else { "Type something." }
   })
 }
 

@@ -1,10 +1,10 @@
 // Adds to the outline, removes from it, and changes what's there.
 import ./line { Align }
+import ./measure { Width }
 import ./moves { Changed }
 import ./outline { Cell, Entry, Outline, Part, Place, Row, deepened, end_of, with_cells }
 import ./receipt
 import ./sale { Condition, Sample }
-import ./words { Width }
 
 // A field is spread, so that its value lines up with the others at the right edge.
 pub fn row_of(take cell: Cell) -> Part {

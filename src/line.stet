@@ -1,6 +1,8 @@
 // Wraps a row's words into lines, and aligns each line on the paper.
 import ./field { Field }
-import ./words { Room, Width, columns, is_word, room_on, words_in }
+import ./measure { Room, Width, columns, room_on }
+import ./visible
+import ./words { is_word, words_in }
 
 part proofs/line
 
@@ -24,7 +26,7 @@ pub data Word {
 }
 
 // Whether this is a part of the field's value that can be seen.
-pub fn Word.shows(self, field: Field) -> Bool { @field == field and words.can_be_seen(@chars) }
+pub fn Word.shows(self, field: Field) -> Bool { @field == field and visible.can_be_seen(@chars) }
 
 // `spread` pushes a line's cells to both edges, or else the label and the value of its only cell.
 pub type Align = left | center | right | spread

@@ -1,8 +1,8 @@
 // Rolls of paper, and how much of them a template uses.
+import ./measure { Width }
 import ./outline { Outline }
 import ./receipt
 import ./sale { Sample }
-import ./words { Width }
 
 // The characters in a line on common receipt printers.
 const standard_widths: List<Width> = [24, 32, 42, 48]

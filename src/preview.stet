@@ -4,11 +4,11 @@ import extra/term_ui as ui
 import extra/tui { Frame, Style }
 import ./app { App }
 import ./line { Line }
+import ./measure { Width }
 import ./outline { Place }
 import ./paper
 import ./receipt { Receipt }
 import ./sale { Sample }
-import ./words { Width }
 
 const paper_style = Style { color: :numbered(16), background: :numbered(255) }
 const edge_style = Style { ..paper_style, color: :numbered(250) }

@@ -8,6 +8,7 @@ import ./sale { Sale }
 import ./sketch { Seed, nested }
 import ./starter
 import ./template { Template }
+import ./visible
 
 // One row of paper on the screen. `lit` is the highlighted part of `text`, without its spaces.
 data Strip { left: Char, text: Text, lit: Text, right: Char }
@@ -50,8 +51,8 @@ fn as_drawn(chars: [Char], width: Width) -> Text {
   frame.put(0, 0, " ".repeat(width), paper_style)
   frame.put(0, 0, Text.from_chars(chars), paper_style)
   drawn = frame.runs()[0].map(run => run.text).join("")
-  if drawn.char_list().filter(char => words.is_visible(char))
-      != chars.filter(char => words.is_visible(char)) {
+  if drawn.char_list().filter(char => visible.is_visible(char))
+      != chars.filter(char => visible.is_visible(char)) {
     panic("the frame has lost something that can be seen")
   }
 

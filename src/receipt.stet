@@ -1,10 +1,12 @@
 // Prints an outline for one sample, on paper of one width.
 import ./field { Field, Value }
 import ./line { Line, Span, Word, chars_of, printed_width, reading_of, text_of, words_of }
+import ./measure { Room, Width, columns, room_on }
 import ./money { Amount }
 import ./outline { Cell, Entry, Outline, Row, is_hider }
 import ./sale { Sample }
-import ./words { Room, Width, columns, is_word, printed_words, room_on, words_in }
+import ./visible
+import ./words { is_word, printed_words, words_in }
 
 part proofs/receipt
 
@@ -87,7 +89,8 @@ spec fn cell_wording(cell: Cell, sample: Sample, room: Room) -> [List<Char>] {
   field = cell.field else return label
   match field.value_in(sample) {
     :amount(amount) => label + [money.spelled(amount)]
-    :text(text) if words.can_be_seen(chars_in(text)) => label + printed_words(chars_in(text), room)
+    :text(text) if visible.can_be_seen(chars_in(text)) =>
+      label + printed_words(chars_in(text), room)
     :text(_) | :absent => []
   }
 }
@@ -130,7 +133,7 @@ pub spec fn shows_just_its_fields(words: [Word], cells: [Cell], sample: Sample) 
 pub spec fn has_value(field: Field, sample: Sample) -> Bool {
   match field.value_in(sample) {
     :amount(_) => true
-    :text(text) => words.can_be_seen(chars_in(text))
+    :text(text) => visible.can_be_seen(chars_in(text))
     :absent => false
   }
 }
@@ -218,7 +221,7 @@ fn amounts_fit(cell: Cell, sample: Sample, room: Room) -> Bool {
   field = cell.field else return label_fits
   match field.value_in(sample) {
     :amount(amount) => label_fits and money.written(amount).size <= room
-    :text(text) if words.can_be_seen(text.char_list()) =>
+    :text(text) if visible.can_be_seen(text.char_list()) =>
       label_fits and not words.has_price_wider_than(text.char_list(), room)
     :text(_) | :absent => true
   }
@@ -241,7 +244,7 @@ fn cell_words(cell: Cell, at: Size, sample: Sample, room: Room) -> List<Word> {
   value: List<Word> = match field.value_in(sample) {
     :text(text) => {
       chars = text.char_list()
-      if words.can_be_seen(chars) { text_words(chars, at, field, is_labeled, room) } else { [] }
+      if visible.can_be_seen(chars) { text_words(chars, at, field, is_labeled, room) } else { [] }
     }
     :amount(amount) => [
       Word {
@@ -270,7 +273,7 @@ fn text_words(
   }
 
   claim chars_of(result) == printed_words(text, room)
-  claim result.any(word => words.can_be_seen(word.chars)) == words.can_be_seen(text)
+  claim result.any(word => visible.can_be_seen(word.chars)) == visible.can_be_seen(text)
 
   parts = words.split(text, room)
   List.filled_by(parts.size, at => Word {

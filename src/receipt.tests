@@ -198,7 +198,7 @@ test "a row prints all of its text, with each amount whole" (
   for cell in row.cells {
     value = if cell.field is some(field) { field.value_in(sample) } else { :absent }
     if cell.field is none { expected += ink(cell.text) }
-    if value is :text(text) and words.can_be_seen(text.char_list()) {
+    if value is :text(text) and visible.can_be_seen(text.char_list()) {
       expected += ink(cell.text) + ink(text)
     }
 
@@ -213,5 +213,5 @@ test "a row prints all of its text, with each amount whole" (
 }
 
 fn ink(text: Str) -> Text {
-  Text.from_chars(text.char_list().filter(char => not words.is_separator(char)))
+  Text.from_chars(text.char_list().filter(char => not visible.is_separator(char)))
 }

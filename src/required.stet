@@ -1,10 +1,10 @@
 // Finds the required fields that are missing from some sample's receipt.
 import ./field { Field }
 import ./line { words_of }
+import ./measure { Width }
 import ./outline { Outline, Place, is_hider }
 import ./receipt { Receipt }
 import ./sale { Condition, Sample }
-import ./words { Width }
 
 part proofs/required
 

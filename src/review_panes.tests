@@ -1,11 +1,11 @@
 // These tests meet risks on the screen, and choose them.
 import ./driver { Driver, screen_after, start, start_with }
 import ./keystrokes { enclose, hide_original_receipt, to_detail, to_last, to_row, to_sale }
+import ./measure
 import ./outline
 import ./sale { Condition, Refund, Sale }
 import ./starter
 import ./template
-import ./words
 
 // Returns the text in the box with that title, as if it were on one line.
 fn box_text(screen: Str, title: Str) -> Text {
@@ -188,7 +188,7 @@ test "even a tall window spells out only two flags, and a cramped one counts the
 // A change to one of the starter's rows or blocks.
 type Slip = delete(u8) | enclose(u8, Condition)
 
-fn slipped(slips: [Slip], sales: template.Sales, width: words.Width) -> App {
+fn slipped(slips: [Slip], sales: template.Sales, width: measure.Width) -> App {
   var state = App.new(template.Template { ..starter.first_template, sales, width })
   for slip in slips.first_items(8) {
     (:delete(entry) | :enclose(entry, _)) = slip
@@ -201,7 +201,7 @@ fn slipped(slips: [Slip], sales: template.Sales, width: words.Width) -> App {
 
 test "whatever is wrong, the outline has six lines and the checks account for it all, flags first" (
   slips: List<Slip>,
-  width: words.Width,
+  width: measure.Width,
   extra_rows: u8,
 ) {
   // With few sales, what's misplaced is more often a risk than a flag.

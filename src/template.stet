@@ -1,8 +1,8 @@
 // All that a designer works on.
 import json { Json }
+import ./measure { Width }
 import ./outline { Outline }
 import ./sale { Sale, Sample }
-import ./words { Width }
 
 pub type Sales = List<Sale> where it.size > 0, "there has to be at least one sample sale"
 

@@ -1,10 +1,10 @@
 // These tests write texts from prices that they've drawn, so they know where each price is without
 // asking the program. Then they look for the prices in the printed lines.
+import ./measure { Width }
 import ./outline { Cell, Row }
 import ./receipt
 import ./sale { Sale, Sample }
 import ./sketch { samples }
-import ./words { Width }
 
 table Notation | thousands: Str | point: Str {
   plain        | ""             | "."
@@ -66,7 +66,7 @@ fn expect_whole(prices: [Text], text: Str, use: Use, is_double: Bool, width: Wid
 
   sample = Sample { ..samples[0], sale: Sale { ..samples[0].sale, address: text } }
   lines = receipt.print_row(Row { align: :left, cells: [cell], is_double }, sample, width)
-  has_room = prices.all(price => 2 * words.columns(price.char_list()) <= width)
+  has_room = prices.all(price => 2 * measure.columns(price.char_list()) <= width)
   expect lines.all(line => line.is_double == (is_double and has_room))
 
   var unread = lines.map(line => Text.from_chars(line.chars())).join("\n")

@@ -1,62 +1,10 @@
-// Measures text, and splits it into words that fit on the paper.
-import unicode
-import ./money
-import ./price { is_currency, is_digit, numbers_in, prices_in }
+// Splits a text into words, and breaks those that are too wide for the line.
+import ./bonds { Bond, bonds_in }
+import ./measure { Room, char_columns, columns, columns_of }
+import ./price { prices_in }
+import ./visible { can_be_seen, is_separator }
 
 part proofs/words
-
-pub const narrowest = money.widest_amount
-pub const widest = 80
-
-// A paper's width, in characters.
-pub type Width = Int where narrowest <= it <= widest
-
-// The characters that fit on a line, which at double width are half as many.
-pub type Room = Int where narrowest / 2 <= it <= widest
-
-pub fn room_on(width: Width, is_double: Bool) -> Room {
-  // Nothing of the paper goes unused, but for an odd column at double width.
-  claim if is_double { 0 <= width - 2 * result <= 1 } else { result == width }
-
-  if is_double { width / 2 } else { width }
-}
-
-// A printer gives an East Asian character two cells. An accent that's a character of its own counts
-// too, so that a line fits however its printer counts.
-fn char_columns(char: Char) -> Int {
-  if char > '~' and unicode.char_width(char) == 2 { 2 } else { 1 }
-}
-
-pub spec fn columns_of(chars: [Char]) -> Int { chars.sum(char => char_columns(char)) }
-
-pub fn columns(chars: [Char]) -> Int {
-  claim result == columns_of(chars)
-  claim chars.size <= result <= 2 * chars.size
-  claim if chars.all(char => char <= '~') { result == chars.size }
-
-  chars.sum(char => char_columns(char))
-}
-
-// A control character would be a command to the printer, so it's treated as a space.
-pub fn is_separator(char: Char) -> Bool { char.is_space() or char.is_unsafe_to_print() }
-
-// Unicode classes these as symbols or letters, but they're drawn as empty space.
-const blank_signs: List<Char> = ['\u{2800}', '\u{fffc}', '\u{13441}', '\u{13442}', '\u{1d159}']
-
-// Whether the character can be seen by itself. One that can't may still belong in a word, as an
-// accent or a joiner does, so it isn't a separator.
-pub fn is_visible(char: Char) -> Bool {
-  claim if is_separator(char) or unicode.is_default_ignorable(char) { not result }
-  claim if '!' <= char <= '~' { result }
-
-  if char <= '~' { return char > ' ' }
-  not is_separator(char)
-    and unicode.char_width(char) > 0
-    and not unicode.is_default_ignorable(char)
-    and not blank_signs.has(char)
-}
-
-pub fn can_be_seen(text: [Char]) -> Bool { text.any(char => is_visible(char)) }
 
 pub spec fn joined(words: [List<Char>]) -> [Char] { words.flat_map(word => word) }
 
@@ -67,67 +15,6 @@ pub spec fn words_in(text: [Char]) -> [List<Char>] {
 
 pub spec fn is_word(chars: [Char]) -> Bool {
   chars.size > 0 and every char in chars { not is_separator(char) }
-}
-
-// Whether it's an accent or another mark, which is drawn as part of the letter before it.
-fn is_mark(char: Char) -> Bool {
-  char > '~' and char_columns(char) == 1 and unicode.grapheme_count("e{char}") == 1
-}
-
-// Whether these neighbors are best kept on one line, as a letter and its accent are, or a number
-// and what touches it.
-fn clings(before: Char, after: Char) -> Bool {
-  match (before, after) {
-    ('0'..='9' | '-' | '.' | ',', '0'..='9') => true
-    ('0'..='9', '.' | ',') | ('-', '$') | ('$', '-' | '.') => true
-    ('0'..='9', _) if is_currency(after) => true
-    (_, '0'..='9') if is_currency(before) => true
-    else => is_mark(after)
-  }
-}
-
-// How firmly a character is held to the one before it.
-table Bond | strength: Int {
-  free     | 0
-  clinging | 1
-  in_price | 2
-}
-
-// Returns the bond at each place in the word, from before its first character to after its last.
-fn bonds_in(word: [Char]) -> List<Bond> {
-  claim result.size == word.size + 1
-  claim every at, bond in result {
-    (bond is :in_price) == any each in prices_in(word) { each.start < at < each.end }
-  }
-
-  // Neighbors that cling are held together, except after a price or its comma.
-  claim every at in 1..word.size {
-    if clings(word[at - 1], word[at]) and result[at] is :free {
-      any each in prices_in(word) { each.end <= at <= each.end + 1 }
-    }
-  }
-
-  var bonds = List.filled(word.size + 1, Bond.free)
-  for at in 1..word.size {
-    if clings(word[at - 1], word[at]) { bonds[at] = :clinging }
-  }
-
-  for number in numbers_in(word) {
-    for at in number.start + 1..number.end { bonds[at] = :clinging }
-  }
-
-  prices = prices_in(word)
-  for each in prices {
-    // What comes next in a list or a range may start a line.
-    next = each.end + Int(word.get(each.end) == ',')
-    if is_digit(word.get(next)) or is_currency(word.get(next)) { bonds[next] = :free }
-  }
-
-  for each in prices {
-    for at in each.start + 1..each.end { bonds[at] = :in_price }
-  }
-
-  bonds
 }
 
 // Whether a price that's typed in the text would have to be broken, on lines with that room.

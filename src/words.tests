@@ -1,3 +1,7 @@
+import unicode
+import ./measure { Width }
+import ./money
+
 fn parts(text: Str) -> List<Text> {
   split(text.char_list(), 18).map(word => Text.from_chars(word))
 }
@@ -9,8 +13,6 @@ expect parts("123456789012345678") == ["123456789012345678"]
 expect parts("example.com/receipts/42") == ["example.com/receip", "ts/42"]
 expect parts("aご来店ありがとうございました") == ["aご来店ありがとう", "ございました"]
 expect parts("$ 12.50 1\u{a0}250,00 2\u{202f}500") == ["$", "12.50", "1", "250,00", "2", "500"]
-expect columns("e\u{301}".char_list()) == 2
-expect columns("CONCEIÇÃO".char_list()) == 9
 
 test "a word fits, counted in characters or in cells" (text: Text) {
   for word in parts(text.repeat(5)) {
@@ -22,20 +24,6 @@ test "what can't be seen by itself stays in its word" {
   for word in ["e\u{301}", "می\u{200c}خواهم", "👩\u{200d}🍳"] {
     expect parts(word) == [word] and can_be_seen(word.char_list())
   }
-}
-
-// This is the part of the width rule that rests on Unicode's tables.
-test "no character is wider than it's counted, and every cased letter and digit can be seen" {
-  var unseen = List<Char>()
-  for code in 0..0x11_0000 {
-    char = Char.of(u32(code)) else continue
-    expect unicode.char_width(char) <= columns([char])
-    is_alphabetic =
-      unicode.category(char) is :uppercase_letter | :lowercase_letter | :decimal_number
-    if is_alphabetic and not is_visible(char) { unseen.push(char) }
-  }
-
-  expect unseen == []
 }
 
 test "a price that's typed in a long word isn't split" {
