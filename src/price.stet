@@ -60,8 +60,8 @@ fn continues_number(number: [Char], char: Char, next: Char?) -> Bool {
 
 // Whether it ends in two digits after its only point or its only comma.
 fn has_cents(number: [Char]) -> Bool {
-  mark = number.get(number.size - 3) else return false
-  mark is '.' | ',' and number.count(char => char == mark) == 1
+  point = number.get(number.size - 3) else return false
+  point is '.' | ',' and number.count(char => char == point) == 1
 }
 
 // Each price comes with its signs, and with the dash between it and the next price.
@@ -71,16 +71,22 @@ pub fn prices_in(text: [Char]) -> List<Extent> {
   numbers = numbers_in(text)
   var prices = List<Extent>()
   for at, number in numbers {
+    // A sign that the previous price has taken can't be this one's too. The rest are cut to those
+    // that could be signs, so that a long text isn't copied backward for every number.
     taken = prices.last()?.end else 0
-    before = signs_in(text[taken..number.start].last_items(3).reversed())
+    before = signs_in(text[taken..number.start].last_items(most_signs).reversed())
     var gap = text[number.end..numbers.get(at + 1)?.start else text.size]
     if numbers.get(at + 1) is some(next) {
-      gap = gap[..share_of(gap, before.has_currency, signs_in(text[next.end..]).has_currency)]
+      next_has_currency = signs_in(text[next.end..]).has_currency
+      gap = gap[..reach_into_gap(gap, before.has_currency, next_has_currency)]
     }
 
     after = signs_in(gap)
     if before.has_currency or after.has_currency or has_cents(text[number.start..number.end]) {
       start = number.start - before.size
+
+      // A dash between two prices stays with the first, so that the second doesn't start a line
+      // looking like a refund. The first gets it only now, when there's known to be a second.
       if start == taken + 1 and is_dash(text[taken]) and edit prices.last() is some(previous) {
         previous.end = start
       }
@@ -91,6 +97,9 @@ pub fn prices_in(text: [Char]) -> List<Extent> {
 
   prices
 }
+
+// The most on one side of a number are a currency sign and a minus on each side of that.
+const most_signs = 3
 
 data Signs { size: Size, has_currency: Bool }
 
@@ -107,7 +116,7 @@ fn signs_in(outward: [Char]) -> Signs {
 // How much of the gap between two numbers the first may take its signs from. A currency sign that
 // could be either's goes to the second, as in $5$10 and 5-$10, unless it's more like the first's,
 // as in 5€10€ and 5€-10.
-fn share_of(gap: [Char], first_has_currency: Bool, second_has_currency: Bool) -> Size {
+fn reach_into_gap(gap: [Char], first_has_currency: Bool, second_has_currency: Bool) -> Size {
   claim result <= gap.size
 
   at = Int(is_minus(gap.get(0)))

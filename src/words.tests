@@ -77,18 +77,25 @@ test "an amount is whole in one part, wherever it's typed in a word" (
   }
 }
 
+test "signs that aren't in a price still cling to a digit, or to a dollar sign" {
+  edge = "x".repeat(17)
+  clinging = each("-$____", "$-____", "$.--", "7$12.50", "7€12.50", "-7", ",7", "7.")
+  expect parts(edge + clinging) == [edge, clinging]
+  expect parts("{edge}-€____") == ["{edge}-", "€____"]
+}
+
 test "a long word isn't broken between a letter and its accent" {
   expect parts("abcdefghijklmnopqe\u{301}x") == ["abcdefghijklmnopq", "e\u{301}x"]
 }
 
 // Wide emoji that are made of several characters may still be parted.
-test "every mark that Unicode joins to a letter stays on that letter's line" {
+test "every accent that Unicode joins to a letter stays on that letter's line" {
   edge = "a".repeat(17)
   var parted = List<Char>()
   for code in 0..0x11_0000 {
-    mark = Char.of(u32(code)) else continue
-    if columns([mark]) > 1 or unicode.grapheme_count("e{mark}") > 1 { continue }
-    if parts("{edge}e{mark}") != [edge, "e{mark}"] { parted.push(mark) }
+    accent = Char.of(u32(code)) else continue
+    if columns([accent]) > 1 or unicode.grapheme_count("e{accent}") > 1 { continue }
+    if parts("{edge}e{accent}") != [edge, "e{accent}"] { parted.push(accent) }
   }
 
   expect parted.size == 0
