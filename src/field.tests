@@ -1,7 +1,6 @@
-import ./sale { Condition, Plan, Sale, samples_of }
+import ./sale { Condition, Plan, Sale }
+import ./sketch { samples }
 import ./starter
-
-const samples = samples_of(starter.sales)
 
 fn titles_requiring(field: Field) -> List<Text> {
   samples.filter(sample => field.is_required_in(sample)).map(sample => sample.title())

@@ -1,3 +1,6 @@
+// Which characters of a text are a number or a price. printed_prices.tests checks how they're
+// printed.
+
 fn found(text: Str, extents: [Extent]) -> List<Text> {
   extents.map(extent => Text.from_chars(text.char_list()[extent.start..extent.end]))
 }

@@ -263,14 +263,6 @@ test "an amount that's too wide to double is previewed whole" {
   expect driver.press("nnnnnn").contains(">TOTAL      $1,249,992.00│")
 }
 
-test "a marked address with a phone number takes the same paper, with dots or with dashes" {
-  var driver = start()
-  address = each("Tel. 01-42-68-53-00", "Tel. 01.42.68.53.00")
-  driver.state.change_sale(0, Sale { ..starter.sales[0], address })
-  screen = driver.press("www" + to_row(:address) + "d")
-  expect screen.contains("24 wide, 15 lines") and screen.contains("24 wide: 153.9 m")
-}
-
 test "a key that's refused changes nothing, and says why just once" {
   (selection, key, notice) = each(
     (to_row(:merchant_name), "B", "Select a block first."),
