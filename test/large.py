@@ -1,38 +1,11 @@
 #!/usr/bin/env python3
 """Opens large templates in the built program, $PROGRAM, edits them and saves them."""
 import copy
-import fcntl
 import json
-import os
-import pty
-import struct
-import subprocess
-import termios
 
+from designer import saved_after
 
-def run(keys):
-    keyboard, terminal = pty.openpty()
-    fcntl.ioctl(terminal, termios.TIOCSWINSZ, struct.pack("4H", 50, 200, 0, 0))
-    program = subprocess.Popen([os.environ["PROGRAM"], "till.json"], stdin=terminal, stdout=terminal)
-    os.close(terminal)
-
-    screen = b""
-    while b"Outline" not in screen:
-        screen += os.read(keyboard, 4096)
-
-    os.write(keyboard, keys)
-    try:
-        while os.read(keyboard, 4096):
-            pass
-    except OSError:
-        pass  # On Linux, this is how a read says that the program has closed the terminal.
-
-    assert program.wait() == 0
-    with open("till.json") as file:
-        return json.load(file)
-
-
-template = run(b"sq")
+template = saved_after(b"sq")
 small = copy.deepcopy(template)
 entries = template["outline"]["entries"]
 entries *= 3000 // len(entries)
@@ -46,7 +19,7 @@ with open("till.json", "w") as file:
     json.dump(template, file)
 
 # Move the first row down, choose the next width and compare widths, go to the end, and save.
-saved = run(b"Jwv\x1b[Fsq")
+saved = saved_after(b"Jwv\x1b[Fsq")
 entries[0], entries[1] = entries[1], entries[0]
 assert saved == {**template, "width": 42}
 
@@ -54,7 +27,7 @@ assert saved == {**template, "width": 42}
 with open("till.json", "w") as file:
     file.write(json.dumps(template).replace(', "is_double": false', ""))
 
-saved = run(b"\x1b[Fdsq")
+saved = saved_after(b"\x1b[Fdsq")
 long_row["is_double"] = True
 assert saved == template
 
@@ -63,7 +36,7 @@ long_row.update(cells=[{"text": "5.00," * 20_000}], is_double=False)
 with open("till.json", "w") as file:
     json.dump(template, file)
 
-saved = run(b"\x1b[Fdsq")
+saved = saved_after(b"\x1b[Fdsq")
 long_row["is_double"] = True
 assert saved == template
 
@@ -78,7 +51,7 @@ with open("till.json", "w") as file:
 # Esc is written so that the key after it isn't read as Alt and that key.
 escape, home, end = b"\x1b[27u", b"\x1b[H", b"\x1b[F"
 total = b"\r" + end + b"k\r\x15-$9,999,999,999.99\r"
-saved = run(b"!\rS" + home + b"x" + end + b"kc" + total + escape * 2 + b"sq")
+saved = saved_after(b"!\rS" + home + b"x" + end + b"kc" + total + escape * 2 + b"sq")
 assert saved["outline"] == small["outline"] and saved["sales"][:-2] == sales[1:]
 copied, added = saved["sales"][-2:]
 assert copied == {**sales[-1], "name": "Refund 2", "share": 0, "total": -9_999_999_999.99}
