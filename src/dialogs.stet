@@ -1,6 +1,5 @@
 // The dialogs, of which one at most is open.
 import extra/term_ui as ui
-import extra/tui { Style }
 import ./app { App, Dialog, Save, Target }
 import ./detail { Detail, Refusal, parse_share }
 import ./field { Field }
@@ -10,9 +9,9 @@ import ./outline { Cell }
 import ./paper
 import ./review_panes
 import ./sale { Condition, Method, Sale }
+import ./styles
 import ./visible
 
-const muted = Style { dim: true }
 const contents_columns = 76
 const title_columns = 20
 
@@ -111,7 +110,7 @@ fn pick(edit state: App, count: Size, item: fn(Size) -> (Text, Text)) -> Size? {
 fn show_with_remark(name: Str, remark: Str) {
   ui.with_size(height: :fit, (columns, _) => ui.row(gap: 2, () => {
     ui.label(name, width: :fill)
-    ui.label(remark, style: muted, width: :at_most(columns / 2))
+    ui.label(remark, style: styles.muted, width: :at_most(columns / 2))
   }))
 }
 
@@ -125,7 +124,7 @@ fn pick_drawn(
 ) -> Size? {
   state.choice =
     ui.list("choices", count, state.choice, height: :at_most(rows), at => show_item(at))
-  ui.label("{hint}  Esc close", style: muted)
+  ui.label("{hint}  Esc close", style: styles.muted)
   if ui.is_pressed(:char('j')) and state.choice + 1 < count { state.choice += 1 }
   if ui.is_pressed(:char('k')) and state.choice > 0 { state.choice -= 1 }
   if not ui.is_pressed(:enter) { return none }
@@ -137,7 +136,7 @@ fn pick_drawn(
 fn prompt(edit state: App, objection: fn(Str) -> Text?) -> Bool {
   is_entered = ui.text_input("typed", edit state.typed)
   problem = objection(state.typed)
-  ui.label("{problem else "Enter accept"}  Esc close", style: muted)
+  ui.label("{problem else "Enter accept"}  Esc close", style: styles.muted)
   if not is_entered or problem is not none { return false }
   state.close()
   true
@@ -305,12 +304,12 @@ fn show_value(title: Str, value: Str) {
   ui.with_size(height: :fit, (columns, _) => {
     if columns < money.widest_amount { return ui.label("Widen the window") }
     if columns < title_columns + money.widest_amount {
-      ui.label(title, style: muted)
+      ui.label(title, style: styles.muted)
       return ui.text(value)
     }
 
     ui.row(() => {
-      ui.label(title, style: muted, width: :fixed(title_columns))
+      ui.label(title, style: styles.muted, width: :fixed(title_columns))
       ui.text(value, width: :fill)
     })
   })
@@ -347,7 +346,7 @@ fn help() {
     },
   )
 
-  ui.label("Esc close", style: muted)
+  ui.label("Esc close", style: styles.muted)
 }
 
 fn confirm_quit(edit state: App) {

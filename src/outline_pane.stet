@@ -4,17 +4,12 @@ import extra/tui { Run, Style }
 import ./app { App }
 import ./outline { Cell }
 import ./required { Flag }
-
-const block_style = Style { color: :magenta, bold: true }
-const selected_cell_style = Style { color: :yellow, bold: true, underline: true }
-const flag_style = Style { color: :red, bold: true }
-const offer_style = Style { color: :cyan }
-const muted = Style { dim: true }
+import ./styles
 
 pub fn show(edit state: App) {
   ui.panel("Outline", height: :fill, () => {
     if state.entries().is_empty() {
-      ui.text("The outline is empty. Press r to add a row.", style: muted)
+      ui.text("The outline is empty. Press r to add a row.", style: styles.muted)
     }
 
     hiders = state.template.outline.hiders(state.sample())
@@ -31,20 +26,16 @@ fn show_entry(state: App, at: Size, is_hidden: Bool) {
   entry = state.entries()[at]
   selected_cell = if at == state.selected.entry { state.selected.cell } else { none }
   ui.row(style: Style { dim: is_hidden }, () => {
-    ui.label(
-      "│ ".repeat(entry.depth),
-      style: Style { color: block_style.color },
-      width: :at_most(12),
-    )
+    ui.label("│ ".repeat(entry.depth), style: styles.nesting, width: :at_most(12))
     match entry.part {
-      :block(condition) => ui.label("▾ {condition.title}", style: block_style)
+      :block(condition) => ui.label("▾ {condition.title}", style: styles.block)
       :divider => ui.label("------------")
       :blank => ui.label("(blank line)")
       :row(row) => {
         ui.styled_text(cell_runs(row.cells, selected_cell, state.review.flags), width: :fill)
-        if state.is_offered(at) { ui.label(" ↓", style: offer_style) }
-        if row.is_double { ui.label(" 2x", style: muted) }
-        ui.label(" {row.align}", style: muted)
+        if state.is_offered(at) { ui.label(" ↓", style: styles.offer) }
+        if row.is_double { ui.label(" 2x", style: styles.muted) }
+        ui.label(" {row.align}", style: styles.muted)
       }
     }
   })
@@ -55,13 +46,13 @@ fn cell_runs(cells: [Cell], selected: Size?, flags: [Flag]) -> List<Run> {
   for at, cell in cells {
     if at > 0 { runs.push(Run { text: " " }) }
     if flags.any(flag => cell.field == flag.field) {
-      runs.push(Run { text: "✗", style: flag_style })
+      runs.push(Run { text: "✗", style: styles.flag })
     }
 
     name = cell.name()
     runs.push(
       if at == selected {
-        Run { text: "»{name}«", style: selected_cell_style }
+        Run { text: "»{name}«", style: styles.selected_cell }
       } else {
         Run { text: if cell.field is none { name } else { "[{name}]" } }
       }

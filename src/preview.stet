@@ -1,7 +1,7 @@
 // Draws as many receipts side by side as there's room for.
 import unicode
 import extra/term_ui as ui
-import extra/tui { Frame, Style }
+import extra/tui { Frame }
 import ./app { App }
 import ./line { Line }
 import ./measure { Width }
@@ -9,12 +9,7 @@ import ./outline { Place }
 import ./paper
 import ./receipt { Receipt }
 import ./sale { Sample }
-
-const paper_style = Style { color: :numbered(16), background: :numbered(255) }
-const edge_style = Style { ..paper_style, color: :numbered(250) }
-const selected_style = Style { ..paper_style, background: :numbered(229), bold: true }
-const flag_style = Style { color: :red, bold: true }
-const muted = Style { dim: true }
+import ./styles
 
 // The columns that the paper's two edges take, and the gap before each receipt.
 const edges = 2
@@ -35,7 +30,7 @@ pub fn show(state: App) {
 
     ui.label(
       " Sample {state.sample_index + 1} of {samples.size}, by {state.comparison}",
-      style: muted,
+      style: styles.muted,
     )
     ui.row(height: :fill, () => {
       var room = columns
@@ -67,17 +62,17 @@ fn show_card(state: App, sample: Sample, card: Card) {
   missing = state.review.flags.filter(flag => flag.samples.has(card.sample_index))
   printed = receipt.print(state.template.outline, sample, width)
   ui.column(width: :fixed(width + edges), () => {
-    ui.label(sample.title(), style: Style { bold: true })
+    ui.label(sample.title(), style: styles.strong)
     line_count = printed.line_count()
     millimeters = (paper.receipt_length(line_count) + 500) / 1000
     ui.label(
       "{width} wide, {line_count.with_noun("line", "lines")}, {millimeters} mm",
-      style: muted,
+      style: styles.muted,
     )
     if not missing.is_empty() {
       ui.label(
         "✗ Missing {missing.map(flag => "{flag.field.title}").join(", ")}",
-        style: flag_style,
+        style: styles.flag,
       )
     }
 
@@ -116,21 +111,21 @@ fn draw_receipt(edit frame: Frame, receipt: Receipt, width: Width, selected: Pla
     }
   }
 
-  if first > 0 { frame.put(width + 1, 0, "↑", paper_style) }
-  if row > frame.rows { frame.put(width + 1, frame.rows - 1, "↓", paper_style) }
+  if first > 0 { frame.put(width + 1, 0, "↑", styles.paper) }
+  if row > frame.rows { frame.put(width + 1, frame.rows - 1, "↓", styles.paper) }
 }
 
 fn draw_line(edit frame: Frame, row: Int, line: Line, width: Width, selected: Place?) {
   is_row_selected = selected is some(place) and place.cell is none
-  style = if is_row_selected { selected_style } else { paper_style }
+  style = if is_row_selected { styles.selected_paper } else { styles.paper }
   frame.put(
     0,
     row,
     if selected is none { "│" } else { ">" },
-    if selected is none { edge_style } else { selected_style },
+    if selected is none { styles.paper_edge } else { styles.selected_paper },
   )
   frame.put(1, row, unicode.pad_end(drawn_on(line, line.chars()), width), style)
-  frame.put(width + 1, row, "│", edge_style)
+  frame.put(width + 1, row, "│", styles.paper_edge)
 
   // The selected cell's words are drawn again, in their own style.
   cell = selected?.cell else return
@@ -138,7 +133,7 @@ fn draw_line(edit frame: Frame, row: Int, line: Line, width: Width, selected: Pl
   for span in line.spans {
     if span.word.cell == cell {
       indent = if line.is_double { 2 * span.gap } else { span.gap }
-      frame.put(column + indent, row, drawn_on(line, span.word.chars), selected_style)
+      frame.put(column + indent, row, drawn_on(line, span.word.chars), styles.selected_paper)
     }
 
     column += tui.display_width(drawn_on(line, span.chars()))

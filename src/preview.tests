@@ -16,13 +16,13 @@ data Strip { left: Char, text: Text, lit: Text, right: Char }
 fn unspaced(text: Str) -> Text { text.replace(" ", "") }
 
 fn is_paper(run: tui.Run) -> Bool {
-  run.style.background == paper_style.background
-    or run.style.background == selected_style.background
+  run.style.background == styles.paper.background
+    or run.style.background == styles.selected_paper.background
 }
 
 fn strip_of(runs: [tui.Run]) -> Strip {
   chars = runs.map(run => run.text).join("").char_list()
-  lit = runs.filter(run => run.style == selected_style).map(run => run.text).join("")
+  lit = runs.filter(run => run.style == styles.selected_paper).map(run => run.text).join("")
   Strip {
     left: chars[0],
     text: Text.from_chars(chars[1..chars.size - 1]),
@@ -48,8 +48,8 @@ fn receipts_on(screen: Frame) -> List<List<Strip>> {
 // A terminal has no cell for a character that takes no room, so a frame leaves some of those out.
 fn as_drawn(chars: [Char], width: Width) -> Text {
   var frame = Frame.new((width, 1))
-  frame.put(0, 0, " ".repeat(width), paper_style)
-  frame.put(0, 0, Text.from_chars(chars), paper_style)
+  frame.put(0, 0, " ".repeat(width), styles.paper)
+  frame.put(0, 0, Text.from_chars(chars), styles.paper)
   drawn = frame.runs()[0].map(run => run.text).join("")
   if drawn.char_list().filter(char => visible.is_visible(char))
       != chars.filter(char => visible.is_visible(char)) {

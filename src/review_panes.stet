@@ -1,17 +1,11 @@
 // Draws the review of the template, below the outline.
 import extra/term_ui as ui
-import extra/tui { Run, Style }
+import extra/tui { Run }
 import ./app { App }
 import ./paper
 import ./required { Flag }
 import ./risk { Risk }
-
-const flag_style = Style { color: :red, bold: true }
-const risk_style = Style { color: :yellow, bold: true }
-const good_style = Style { color: :green }
-const offer_style = Style { color: :cyan }
-const chosen_style = Style { bold: true }
-const muted = Style { dim: true }
+import ./styles
 
 const usage_columns = 21
 
@@ -28,31 +22,31 @@ const flags_shown = 2
 pub fn checks(state: App, rows: Size) {
   ui.panel("Checks", () => ui.with_size(height: :fit, (columns, _) => {
     if state.review.is_clear() {
-      ui.label("✓ No required field is missing", style: good_style)
+      ui.label("✓ No required field is missing", style: styles.all_clear)
     }
 
     (flags, risks) = spelled_out(state, columns, rows)
-    for text in flags { ui.text(text, style: flag_style) }
+    for text in flags { ui.text(text, style: styles.flag) }
     other_flags = state.review.flags.size - flags.size
     if other_flags > 0 {
       ui.label(
         "✗ {other_flags} {if flags.is_empty() { "missing" } else { "more" }} (!)",
-        style: flag_style,
+        style: styles.flag,
       )
     }
 
-    for text in risks { ui.text(text, style: risk_style) }
+    for text in risks { ui.text(text, style: styles.risk) }
     other_risks = state.review.risks.size - risks.size
     if other_risks > 0 {
       ui.label(
         "? {other_risks} {if risks.is_empty() { "" } else { "more " }}at risk (!)",
-        style: risk_style,
+        style: styles.risk,
       )
     }
 
     offers = state.review.offers
     if not offers.is_empty() {
-      ui.label("↓ {offers.size.with_noun("row", "rows")} to combine (c)", style: offer_style)
+      ui.label("↓ {offers.size.with_noun("row", "rows")} to combine (c)", style: styles.offer)
     }
   }))
 }
@@ -101,7 +95,7 @@ pub fn paper_use(state: App) {
         () => for usage in group {
           ui.label(
             "{usage.width} wide: {paper.in_meters(usage.millimeters)}",
-            style: if usage.width == state.template.width { chosen_style } else { muted },
+            style: if usage.width == state.template.width { styles.strong } else { styles.muted },
             width: :fixed(usage_columns),
           )
         }

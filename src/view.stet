@@ -1,12 +1,12 @@
 // Arranges the screen.
 import extra/term_ui as ui
-import extra/tui { Style }
 import ./app { App }
 import ./dialogs
 import ./keys
 import ./outline_pane
 import ./preview
 import ./review_panes
+import ./styles
 
 // The outline gives up columns to the preview, as far as this.
 const narrowest_outline = 24
@@ -33,12 +33,10 @@ pub fn show(edit state: App) {
 }
 
 fn status_line(state: App) {
-  if not state.notice.is_empty() {
-    return ui.text(state.notice, style: Style { color: :yellow })
-  }
+  if not state.notice.is_empty() { return ui.text(state.notice, style: styles.notice) }
 
   ui.row(gap: 1, () => {
-    ui.label(hints, style: Style { dim: true }, width: :fill)
-    if state.has_unsaved_changes() { ui.label("unsaved", style: Style { color: :yellow }) }
+    ui.label(hints, style: styles.muted, width: :fill)
+    if state.has_unsaved_changes() { ui.label("unsaved", style: styles.notice) }
   })
 }
