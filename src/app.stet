@@ -120,6 +120,12 @@ pub fn App.step_sample(edit self, step: Int) {
   @sample_index = (@sample_index + step).floor_mod(@template.samples().size)
 }
 
+pub fn App.preview_sale(edit self, at: Size) {
+  require at < @template.sales.size
+
+  @sample_index = @sample_of(at)
+}
+
 pub fn App.switch_comparison(edit self) {
   @comparison = if @comparison is :sample { :width } else { :sample }
 }
@@ -289,12 +295,6 @@ pub fn App.accept_offer(edit self, index: Size) {
   @apply(Changed { outline: combine.combined(@template.outline, entry), selected: Place { entry } })
 }
 
-pub fn App.set_share(edit self, sale_index: Size, share: u32) {
-  var changed = copy @template.value
-  changed.sales[sale_index].share = share
-  @commit(changed, @selected)
-}
-
 pub fn App.change_sale(edit self, at: Size, take changed: Sale) {
   spec before = old @template.value
   claim @has_only_changed_sales(before)
@@ -302,7 +302,7 @@ pub fn App.change_sale(edit self, at: Size, take changed: Sale) {
 
   var sales = copy @template.sales[..]
   sales[at] = changed
-  @commit_sales(sales, previewed: at)
+  @commit_sales(sales, previewed: @sale_index())
 }
 
 pub fn App.copy_sale(edit self, at: Size) {

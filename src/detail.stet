@@ -139,7 +139,7 @@ pub fn Detail.objection_to(self, sale: Sale, typed: Str) -> Text? {
   none
 }
 
-pub fn parse_share(typed: Str) -> u32? { u32.of(try typed.trim().to_int()) }
+fn parse_share(typed: Str) -> u32? { u32.of(try typed.trim().to_int()) }
 
 fn parse_count(typed: Str) -> InstallmentCount? { InstallmentCount.of(try typed.trim().to_int()) }
 

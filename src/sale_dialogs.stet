@@ -1,7 +1,7 @@
 // The dialogs that edit the sample sales: the mix under `m`, and the list under `S`.
 import extra/term_ui as ui
 import ./app { App, Dialog }
-import ./detail { Detail, Refusal, parse_share }
+import ./detail { Detail }
 import ./money
 import ./pickers { pick, pick_drawn, prompt, show_with_remark }
 import ./sale { Method, Sale }
@@ -23,15 +23,19 @@ pub fn mix(edit state: App) {
   if choice is some(at) { state.open(:share(at), typed: "{sales[at].share}") }
 }
 
+// Unlike a change under `S`, this leaves the preview where it is.
 pub fn share(edit state: App, sale_index: Size) {
-  is_entered = prompt(edit state, typed => {
-    if parse_share(typed) is none { Refusal.bad_share.message } else { none }
-  })
+  if prompt_for_detail(edit state, sale_index, :share) { state.open(:mix, sale_index) }
+}
 
-  if is_entered and parse_share(state.typed) is some(count) {
-    state.set_share(sale_index, count)
-    state.open(:mix, sale_index)
-  }
+// At Enter, this changes the sale and returns true, unless what's typed is refused.
+fn prompt_for_detail(edit state: App, sale_index: Size, detail: Detail) -> Bool {
+  sale = state.template.sales[sale_index]
+  if not prompt(edit state, typed => detail.objection_to(sale, typed)) { return false }
+
+  changed = detail.typed_into(sale, state.typed) catch _ { panic("there was no objection") }
+  state.change_sale(sale_index, changed)
+  true
 }
 
 pub fn sale_list(edit state: App) {
@@ -83,7 +87,7 @@ pub fn open_sale(edit state: App, sale_index: Size) {
     :payment => state.open(:payment(sale_index), Int(sale.payment.method()))
     :signed => {
       state.change_sale(sale_index, Sale { ..sale, is_signed: not sale.is_signed })
-      return_to_sale(edit state, sale_index, :signed)
+      show_change(edit state, sale_index, :signed)
     }
   }
 }
@@ -113,19 +117,21 @@ fn return_to_sale(edit state: App, sale_index: Size, line: SaleLine) {
   state.open(:sale(sale_index), at)
 }
 
-pub fn type_detail(edit state: App, sale_index: Size, detail: Detail) {
-  sale = state.template.sales[sale_index]
-  if not prompt(edit state, typed => detail.objection_to(sale, typed)) { return }
+fn show_change(edit state: App, sale_index: Size, line: SaleLine) {
+  state.preview_sale(sale_index)
+  return_to_sale(edit state, sale_index, line)
+}
 
-  changed = detail.typed_into(sale, state.typed) catch _ { panic("there was no objection") }
-  state.change_sale(sale_index, changed)
-  return_to_sale(edit state, sale_index, :typed(detail))
+pub fn type_detail(edit state: App, sale_index: Size, detail: Detail) {
+  if prompt_for_detail(edit state, sale_index, detail) {
+    show_change(edit state, sale_index, :typed(detail))
+  }
 }
 
 pub fn pick_payment(edit state: App, sale_index: Size) {
   choice = pick(edit state, Method.all.size, at => ("{Method.all[at].title}", "")) else return
   state.change_sale(sale_index, state.template.sales[sale_index].paid_by(Method.all[choice]))
-  return_to_sale(edit state, sale_index, :payment)
+  show_change(edit state, sale_index, :payment)
 }
 
 // After Esc, a dialog under `S` goes back to the one that it was opened from.
