@@ -58,7 +58,7 @@ pub type App {
   pub readonly sample_index: Size = 0,
   pub readonly comparison: Comparison = :sample,
   // What the last key did, or why it did nothing.
-  pub notice: Text = "",
+  pub readonly notice: Text = "",
   pub readonly dialog: Dialog? = none,
   // What's chosen in the dialog's list, or typed in its input.
   pub choice: Size = 0,
@@ -77,6 +77,11 @@ pub fn App.new(take template: Template) -> App {
   opened = Frozen.of(template)
   App { review: Frozen.of(review.of(opened)), template: opened, saved: opened }
 }
+
+// This replaces any earlier notice.
+pub fn App.notify(edit self, take notice: Text) { @notice = notice }
+
+pub fn App.clear_notice(edit self) { @notice.clear() }
 
 pub fn App.entries(self) -> [Entry] { @template.outline.entries }
 
@@ -103,7 +108,7 @@ fn App.select(edit self, place: Place) {
 pub fn App.select_entry(edit self, entry: Int) {
   if entry != @selected.entry and 0 <= entry < @entries().size {
     @select(Place { entry })
-    @notice.clear()
+    @clear_notice()
   }
 }
 
@@ -131,10 +136,8 @@ pub fn App.switch_comparison(edit self) {
 }
 
 pub fn App.set_width(edit self, characters: Int) {
-  width = Width.of(characters) else {
-    @notice = "Paper is from {measure.narrowest} to {measure.widest} characters wide."
-    return
-  }
+  width = Width.of(characters)
+    else return @notify("Paper is from {measure.narrowest} to {measure.widest} characters wide.")
 
   @commit(Template { ..@template.value, width }, @selected)
 }
@@ -151,8 +154,7 @@ pub fn App.move(edit self, direction: Direction) {
 
   if @entries().is_empty() { return }
   @apply(moves.move(@template.outline, @selected, direction) catch refusal {
-    @notice = refusal.message
-    return
+    return @notify(refusal.message)
   })
 }
 
@@ -168,8 +170,7 @@ pub fn App.split_off(edit self) {
 
   if @entries().is_empty() { return }
   @apply(moves.split_off(@template.outline, @selected) catch refusal {
-    @notice = refusal.message
-    return
+    return @notify(refusal.message)
   })
 }
 
@@ -198,18 +199,18 @@ pub fn App.add_block(edit self, condition: Condition) {
 }
 
 pub fn App.dissolve_block(edit self) {
-  if @selected_part() is not some(:block(_)) { return @notice.add("Select a block first.") }
+  if @selected_part() is not some(:block(_)) { return @notify("Select a block first.") }
   @apply(edits.dissolve(@template.outline, @selected.entry))
 }
 
 pub fn App.remove(edit self) {
   if @entries().is_empty() { return }
   @apply(edits.remove(@template.outline, @selected))
-  @notice = "Deleted. Press u to undo."
+  @notify("Deleted. Press u to undo.")
 }
 
 pub fn App.realign(edit self) {
-  if @selected_part() is not some(:row(_)) { return @notice.add("Select a row first.") }
+  if @selected_part() is not some(:row(_)) { return @notify("Select a row first.") }
   @apply(edits.realign(@template.outline, @selected))
 }
 
@@ -221,7 +222,7 @@ pub fn App.toggle_double(edit self) {
     @template.value == before
   }
 
-  if @selected_part() is not some(:row(_)) { return @notice.add("Select a row first.") }
+  if @selected_part() is not some(:row(_)) { return @notify("Select a row first.") }
   @apply(edits.toggle_double(@template.outline, @selected))
 }
 
@@ -229,7 +230,7 @@ pub fn App.begin_editing(edit self) {
   match @selected_part() {
     some(:row(_)) => @open(:edit_text, typed: @selected_cell().text)
     some(:block(condition)) => @open(:edit_block, Int(condition))
-    some(:divider) | some(:blank) | none => @notice = "There's nothing to edit there."
+    some(:divider) | some(:blank) | none => @notify("There's nothing to edit there.")
   }
 }
 
@@ -247,7 +248,7 @@ pub fn App.cause_of(self, flag: Flag) -> Cause {
 }
 
 pub fn App.list_flags(edit self) {
-  if @review.is_clear() { @notice = "No required field is missing." } else { @open(:flags) }
+  if @review.is_clear() { @notify("No required field is missing.") } else { @open(:flags) }
 }
 
 // Previews a sample that lacks the field, and selects the field if it's in the outline.
@@ -257,7 +258,7 @@ pub fn App.go_to(edit self, flag: Flag) {
   if cause.place() is some(place) {
     @select(place)
   } else {
-    @notice = "Press f or r to add {flag.field.title}."
+    @notify("Press f or r to add {flag.field.title}.")
   }
 }
 
@@ -280,7 +281,7 @@ pub fn App.is_offered(self, entry: Size) -> Bool {
 // The list starts at the selected row's offer, or else the next one below it.
 pub fn App.list_offers(edit self) {
   if @review.offers.is_empty() {
-    return @notice.add("No two rows fit on one line in every sample.")
+    return @notify("No two rows fit on one line in every sample.")
   }
 
   @open(:offers, @review.offers.find_where(offer => offer.entry >= @selected.entry) else 0)
@@ -326,15 +327,12 @@ pub fn App.delete_sale(edit self, at: Size) {
       before.sales[..at] + before.sales[at + 1..]
     }
 
-  if @template.sales.size == 1 {
-    @notice = "The only sale can't be deleted."
-    return
-  }
+  if @template.sales.size == 1 { return @notify("The only sale can't be deleted.") }
 
   var sales = copy @template.sales[..]
   deleted = sales.remove(at)
   @commit_sales(sales, previewed: min(at, sales.size - 1))
-  @notice = "Deleted \"{deleted.name}\"."
+  @notify("Deleted \"{deleted.name}\".")
 }
 
 spec fn App.has_only_changed_sales(self, before: Template) -> Bool {
@@ -346,14 +344,14 @@ fn App.commit_sales(edit self, take sales: Sales, previewed: Size) {
 
   @commit(Template { ..@template.value, sales }, @selected)
   @sample_index = @sample_of(previewed)
-  @notice.clear()
+  @clear_notice()
 }
 
 pub fn App.has_unsaved_changes(self) -> Bool { @template != @saved }
 
 pub fn App.mark_saved(edit self) {
   @saved = @template
-  @notice = @review.save_warning() else "Saved."
+  @notify(@review.save_warning() else "Saved.")
 }
 
 // Whether the outline and the selection are those of the change, and the rest is as it was.
@@ -375,12 +373,12 @@ fn App.commit(edit self, take template: Template, selected: Place) {
 }
 
 pub fn App.undo(edit self) {
-  version = @past.pop() else return @notice.add("There's nothing to undo.")
+  version = @past.pop() else return @notify("There's nothing to undo.")
   @future.push(@switch_to(version))
 }
 
 pub fn App.redo(edit self) {
-  version = @future.pop() else return @notice.add("There's nothing to redo.")
+  version = @future.pop() else return @notify("There's nothing to redo.")
   @past.push(@switch_to(version))
 }
 

@@ -56,7 +56,7 @@ pub fn handle(edit state: App) {
 }
 
 fn perform(edit state: App, command: Command) {
-  state.notice.clear()
+  state.clear_notice()
   match command {
     :up => state.select_entry(state.selected.entry - 1)
     :down => state.select_entry(state.selected.entry + 1)

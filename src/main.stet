@@ -43,8 +43,7 @@ fn carry_out(request: Save, edit state: State) {
 
   state.file.save(state.app.template, request.overwrites) catch e {
     if e.reason is :changed { return state.app.open(:confirm_overwrite(request)) }
-    state.app.notice = "Not saved: {e}"
-    return
+    return state.app.notify("Not saved: {e}")
   }
 
   state.app.mark_saved()
