@@ -2,10 +2,11 @@
 import ./combine
 import ./detail { Detail }
 import ./edits
+import ./finding { Finding }
 import ./measure { Width }
 import ./moves { Changed, Direction }
 import ./outline { Cell, Entry, Part, Place }
-import ./required { Cause, Flag }
+import ./required { Flag }
 import ./review { Review }
 import ./risk { Risk }
 import ./sale { Condition, Sale, Sample }
@@ -26,7 +27,7 @@ pub type Dialog =
   | edit_text
   | add_block
   | edit_block
-  | flags
+  | findings
   | offers
   | mix
   | share(Size)
@@ -242,18 +243,13 @@ pub fn App.set_condition(edit self, condition: Condition) {
   @apply(edits.set_condition(@template.outline, @selected, condition))
 }
 
-// Explains a flag by the first sample that lacks its field.
-pub fn App.cause_of(self, flag: Flag) -> Cause {
-  required.cause(@template.outline, @template.samples()[flag.samples[0]], flag.field)
-}
-
-pub fn App.list_flags(edit self) {
-  if @review.is_clear() { @notify("No required field is missing.") } else { @open(:flags) }
+pub fn App.list_findings(edit self) {
+  if @review.is_clear() { @notify("No required field is missing.") } else { @open(:findings) }
 }
 
 // Previews a sample that lacks the field, and selects the field if it's in the outline.
 pub fn App.go_to(edit self, flag: Flag) {
-  cause = @cause_of(flag)
+  cause = Finding.flag(flag).cause(@template)
   @sample_index = flag.samples[0]
   if cause.place() is some(place) {
     @select(place)

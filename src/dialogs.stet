@@ -29,7 +29,7 @@ fn contents(edit state: App, dialog: Dialog) {
     :edit_text => outline_dialogs.edit_text(edit state)
     :add_block => outline_dialogs.add_block(edit state)
     :edit_block => outline_dialogs.edit_block(edit state)
-    :flags => review_dialogs.flags(edit state)
+    :findings => review_dialogs.findings(edit state)
     :offers => review_dialogs.offers(edit state)
     :mix => sale_dialogs.mix(edit state)
     :share(sale_index) => sale_dialogs.share(edit state, sale_index)
@@ -55,7 +55,7 @@ fn title(state: App, dialog: Dialog) -> Text {
     }
     :add_block => "Print this only…"
     :edit_block => "Print this block only…"
-    :flags => if state.review.risks.is_empty() {
+    :findings => if state.review.risks.is_empty() {
       "Required fields that are missing"
     } else {
       "Required fields that are missing or at risk"

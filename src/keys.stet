@@ -23,7 +23,7 @@ pub table Command | key: Char | help: Str {
   remove          | 'x'       | "delete (Delete)"
   undo            | 'u'       | "undo"
   redo            | 'U'       | "redo"
-  list_flags      | '!'       | "go to a missing field, or a risk"
+  list_findings   | '!'       | "go to a missing field, or a risk"
   list_offers     | 'c'       | "combine short rows"
   mix             | 'm'       | "change the mix of sales"
   list_sales      | 'S'       | "edit the sample sales"
@@ -77,7 +77,7 @@ fn perform(edit state: App, command: Command) {
     :remove => state.remove()
     :undo => state.undo()
     :redo => state.redo()
-    :list_flags => state.list_flags()
+    :list_findings => state.list_findings()
     :list_offers => state.list_offers()
     :mix => state.open(:mix)
     :list_sales => state.open(:sales, state.sale_index())

@@ -1,27 +1,27 @@
 // The dialogs that list what the review has found.
 import extra/term_ui as ui
 import ./app { App }
+import ./finding { findings_in }
 import ./paper
 import ./pickers { pick, pick_drawn, show_with_remark }
-import ./review_panes
 
-// The risks follow the flags. They're wrapped, since they're too long for one line.
-pub fn flags(edit state: App) {
-  found = state.review
-  lines = found.flags.map(flag => review_panes.describe(state, flag))
-    + found.risks.map(risk => review_panes.describe_risk(state, risk))
-  flag_count = found.flags.size
-  hint = if state.choice < flag_count { "Enter choose" } else { "Enter add a sale like that" }
-  choice = pick_drawn(edit state, lines.size, hint, at => if at < flag_count {
-    show_with_remark(lines[at], "")
-  } else {
-    ui.text(lines[at])
-  }) else return
+pub fn findings(edit state: App) {
+  listed = findings_in(state.review)
+  texts = listed.map(each => each.describe(state.template))
+  hint = match listed[state.choice] {
+    :flag(_) => "Enter choose"
+    :risk(_) => "Enter add a sale like that"
+  }
 
-  if choice < flag_count {
-    state.go_to(found.flags[choice])
-  } else {
-    state.add_sale_for(found.risks[choice - flag_count])
+  // A risk is wrapped, since it's too long for one line.
+  choice = pick_drawn(edit state, listed.size, hint, at => match listed[at] {
+    :flag(_) => show_with_remark(texts[at], "")
+    :risk(_) => ui.text(texts[at])
+  })
+
+  match listed[choice else return] {
+    :flag(flag) => state.go_to(flag)
+    :risk(risk) => state.add_sale_for(risk)
   }
 }
 

@@ -2,9 +2,8 @@
 import extra/term_ui as ui
 import extra/tui { Run }
 import ./app { App }
+import ./finding { Finding }
 import ./paper
-import ./required { Flag }
-import ./risk { Risk }
 import ./styles
 
 const usage_columns = 21
@@ -55,10 +54,11 @@ pub fn checks(state: App, rows: Size) {
 // every flag, and even in a tall window they take at most two fifths of the rows between them.
 fn spelled_out(state: App, columns: Size, rows: Size) -> (List<Text>, List<Text>) {
   found = state.review
-  var flags = found.flags.first_items(flags_shown).map(flag => "✗ {describe(state, flag)}")
+  var flags = found.flags.first_items(flags_shown)
+    .map(flag => "✗ {Finding.flag(flag).describe(state.template)}")
   var risks = List<Text>()
   if flags.size == found.flags.size {
-    risks = found.risks.map(risk => "? {describe_risk(state, risk)}")
+    risks = found.risks.map(risk => "? {Finding.risk(risk).describe(state.template)}")
   }
 
   paper_lines = found.usage.size.ceil_div(usage_per_line(columns))
@@ -75,15 +75,6 @@ fn spelled_out(state: App, columns: Size, rows: Size) -> (List<Text>, List<Text>
 
 fn rows_for(texts: [Text], columns: Size) -> Int {
   texts.sum(text => tui.wrap([Run { text }], columns).size)
-}
-
-pub fn describe(state: App, flag: Flag) -> Text {
-  "{flag.field.title} is missing from {flag.samples.size.with_noun("sample", "samples")}: {state.cause_of(flag).explanation()}"
-}
-
-pub fn describe_risk(state: App, risk: Risk) -> Text {
-  cause = required.cause(state.template.outline, risk.sample(state.template.sales), risk.field)
-  "{risk.field.title} would be missing from \"{risk.kind.name()}\", {risk.recipient.name} copy: {cause.explanation()}"
 }
 
 fn usage_per_line(columns: Size) -> Size { max(columns / usage_columns, 1) }

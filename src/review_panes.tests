@@ -137,7 +137,7 @@ test "each risk can be read in the list, and chosen, even in a small window" {
   at = each(0..14)
   risk = driver.state.review.risks[at]
   expect driver.highlight_after("!" + "j".repeat(at)).words().list().join(" ")
-    == describe_risk(driver.state, risk)
+    == Finding.risk(risk).describe(driver.state.template)
 
   _ = driver.press("\r")
   expect driver.state.selected_cell().field == risk.field and driver.state.past.size == 1

@@ -1,5 +1,6 @@
 // These tests edit the sample sales by their keys, in a window of 80 by 24.
 import ./driver { Driver, screen_after, start, start_with, state_after }
+import ./finding { findings_in }
 import ./keystrokes { pay_by, to_detail, to_item, to_payment, to_sale }
 import ./sale { Plan, Refund }
 import ./starter
@@ -200,7 +201,7 @@ test "the receipts, paper and flags follow a tip, a payment and an approval code
   expect screen.contains("│Each                       $0.00│")
 
   expect driver.change("Approval code", "").contains("Approval code is missing from 2 samples")
-  expect driver.state.cause_of(driver.state.review.flags[0]) is :no_value(_)
+  expect findings_in(driver.state.review)[0].cause(driver.state.template) is :no_value(_)
 }
 
 test "a new payment starts afresh, and the one that a sale has is kept" {
