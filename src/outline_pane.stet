@@ -3,8 +3,12 @@ import extra/term_ui as ui
 import extra/tui { Run, Style }
 import ./app { App }
 import ./outline { Cell }
+import ./pane
 import ./required { Flag }
 import ./styles
+
+// The panes below it leave room for six lines of the outline.
+pub const least_rows = 6 + pane.border_rows
 
 pub fn show(edit state: App) {
   ui.panel("Outline", height: :fill, () => {

@@ -1,96 +1,88 @@
 // Draws the review of the template, below the outline.
-import extra/term_ui as ui
-import extra/tui { Run }
+import extra/tui { Run, Style }
 import ./app { App }
-import ./finding { Finding }
+import ./finding { Finding, findings_in }
+import ./pane { Line }
 import ./paper
+import ./review { Review }
 import ./styles
 
 const usage_columns = 21
 
-// The rows that the edges of the outline, the checks and the paper's estimates take.
-const edge_rows = 6
-
-// The checks leave the outline this many lines, if counting their flags and risks is enough.
-const least_outline_lines = 6
-
 // The rest are in a dialog, so that the outline keeps its room.
 const flags_shown = 2
 
-// `rows` is the height that the checks share with the outline and the paper's estimates.
-pub fn checks(state: App, rows: Size) {
-  ui.panel("Checks", () => ui.with_size(height: :fit, (columns, _) => {
-    if state.review.is_clear() {
-      ui.label("✓ No required field is missing", style: styles.all_clear)
-    }
-
-    (flags, risks) = spelled_out(state, columns, rows)
-    for text in flags { ui.text(text, style: styles.flag) }
-    other_flags = state.review.flags.size - flags.size
-    if other_flags > 0 {
-      ui.label(
-        "✗ {other_flags} {if flags.is_empty() { "missing" } else { "more" }} (!)",
-        style: styles.flag,
-      )
-    }
-
-    for text in risks { ui.text(text, style: styles.risk) }
-    other_risks = state.review.risks.size - risks.size
-    if other_risks > 0 {
-      ui.label(
-        "? {other_risks} {if risks.is_empty() { "" } else { "more " }}at risk (!)",
-        style: styles.risk,
-      )
-    }
-
-    offers = state.review.offers
-    if not offers.is_empty() {
-      ui.label("↓ {offers.size.with_noun("row", "rows")} to combine (c)", style: styles.offer)
-    }
-  }))
+// How the checks show each kind of finding. Those that aren't spelled out are counted, in words
+// that depend on whether they're all of their kind or the rest of it.
+table Severity | sign: Str | style: Style | all_counted: Str | rest_counted: Str {
+  flag         | "✗"       | styles.flag  | "missing"        | "more"
+  risk         | "?"       | styles.risk  | "at risk"        | "more at risk"
 }
 
-// Returns the texts of the flags and of the risks that there's room for. A risk has room only after
-// every flag, and even in a tall window they take at most two fifths of the rows between them.
-fn spelled_out(state: App, columns: Size, rows: Size) -> (List<Text>, List<Text>) {
-  found = state.review
-  var flags = found.flags.first_items(flags_shown)
-    .map(flag => "✗ {Finding.flag(flag).describe(state.template)}")
-  var risks = List<Text>()
-  if flags.size == found.flags.size {
-    risks = found.risks.map(risk => "? {Finding.risk(risk).describe(state.template)}")
-  }
+table severity_of(finding: Finding) -> Severity {
+  :flag(_) => :flag
+  :risk(_) => :risk
+}
 
-  paper_lines = found.usage.size.ceil_div(usage_per_line(columns))
-  room = rows - edge_rows - least_outline_lines - paper_lines - Int(not found.offers.is_empty())
+// The panes keep to `room` of the window's `rows`, if counting their findings is enough.
+pub fn show(state: App, room: Int, rows: Size) {
+  pane.show("Checks", columns => {
+    checks(state, columns, room - pane.height(paper_use(state, columns)), rows)
+  })
+
+  pane.show("Paper per 1,000 sales", columns => paper_use(state, columns))
+}
+
+// Spells out as many findings as there's room for, in order. Even in a tall window they take at
+// most two fifths of its rows.
+fn checks(state: App, columns: Size, room: Int, rows: Size) -> List<Line> {
+  findings = findings_in(state.review)
+
+  // A risk is spelled out only after every flag.
+  most = if state.review.flags.size > flags_shown { flags_shown } else { findings.size }
+  var spelled = findings[..most].map(each => spelled_out(each, state, columns))
   loop {
-    text_rows = rows_for(flags, columns) + rows_for(risks, columns)
-    count_rows = Int(flags.size < found.flags.size) + Int(risks.size < found.risks.size)
-    if text_rows + count_rows <= room and text_rows <= rows * 2 / 5 { break }
-    if (risks.pop() else flags.pop()) is none { break }
+    lines = checks_with(state.review, findings, spelled)
+    fits = pane.height(lines) <= room and spelled.sum(line => line.rows()) <= rows * 2 / 5
+    if fits or spelled.pop() is none { return lines }
+  }
+}
+
+fn spelled_out(finding: Finding, state: App, columns: Size) -> Line {
+  severity = severity_of(finding)
+  text = "{severity.sign} {finding.describe(state.template)}"
+  pane.paragraph(Run { text, style: severity.style }, columns)
+}
+
+// `spelled` has a line for each of the first findings, and the others are counted.
+fn checks_with(found: Review, findings: [Finding], spelled: [Line]) -> List<Line> {
+  var lines: List<Line> = copy spelled
+  if found.is_clear() {
+    lines.push(label("✓ No required field is missing", styles.all_clear))
   }
 
-  (flags, risks)
+  for severity in Severity.all {
+    count = findings[spelled.size..].count(each => severity_of(each) == severity)
+    if count == 0 { continue }
+    is_rest = findings[..spelled.size].any(each => severity_of(each) == severity)
+    noun = if is_rest { severity.rest_counted } else { severity.all_counted }
+    lines.push(label("{severity.sign} {count} {noun} (!)", severity.style))
+  }
+
+  if not found.offers.is_empty() {
+    lines.push(label("↓ {found.offers.size.with_noun("row", "rows")} to combine (c)", styles.offer))
+  }
+
+  lines
 }
 
-fn rows_for(texts: [Text], columns: Size) -> Int {
-  texts.sum(text => tui.wrap([Run { text }], columns).size)
-}
+fn label(take text: Text, style: Style) -> Line { :label(Run { text, style }) }
 
-fn usage_per_line(columns: Size) -> Size { max(columns / usage_columns, 1) }
+fn paper_use(state: App, columns: Size) -> List<Line> {
+  estimates = state.review.usage.map(usage => Run {
+    text: "{usage.width} wide: {paper.in_meters(usage.millimeters)}",
+    style: if usage.width == state.template.width { styles.strong } else { styles.muted },
+  })
 
-pub fn paper_use(state: App) {
-  ui.panel("Paper per 1,000 sales", () => ui.with_size(height: :fit, (columns, _) => {
-    for group in state.review.usage.chunks(usage_per_line(columns)) {
-      ui.row(
-        () => for usage in group {
-          ui.label(
-            "{usage.width} wide: {paper.in_meters(usage.millimeters)}",
-            style: if usage.width == state.template.width { styles.strong } else { styles.muted },
-            width: :fixed(usage_columns),
-          )
-        }
-      )
-    }
-  }))
+  estimates.chunks(max(columns / usage_columns, 1)).map(group => Line.labels(group, usage_columns))
 }

@@ -20,8 +20,7 @@ pub fn show(edit state: App) {
     beside_preview = columns - preview.columns_for(state.template.width)
     ui.column(width: :fixed(beside_preview.clamp(narrowest_outline, widest_outline)), () => {
       outline_pane.show(edit state)
-      review_panes.checks(state, rows)
-      review_panes.paper_use(state)
+      review_panes.show(state, room: rows - outline_pane.least_rows, rows: rows)
     })
 
     preview.show(state)
