@@ -1,6 +1,8 @@
 // Moves rows, blocks and cells around the outline.
 import ./outline { Cell, Entry, Outline, Place, Row, copies_of, deepened, end_of, with_cells }
 
+part proofs/moves
+
 pub type Direction = up | down | left | right
 
 // An outline after a change, and the place to select in it.
@@ -111,12 +113,6 @@ spec fn can_move_cell(entries: [Entry], at: Size, index: Size, direction: Direct
 pub fn move(outline: Outline, place: Place, direction: Direction) -> Changed {
   require outline.has(place)
 
-  claim if succeeds {
-    every cell: Cell {
-      copies_of(cell, result.outline.entries) == copies_of(cell, outline.entries)
-    }
-  }
-
   claim succeeds == match place.cell {
     some(index) => can_move_cell(outline.entries, place.entry, index, direction)
     none => can_move_entry(outline.entries, place.entry, direction)
@@ -147,11 +143,6 @@ fn move_entry(entries: [Entry], at: Size, direction: Direction) -> Changed {
   proved require at < entries.size and entries[0].depth == 0
 
   claim succeeds == can_move_entry(entries, at, direction)
-  claim if succeeds {
-    every cell: Cell {
-      copies_of(cell, result.outline.entries) == copies_of(cell, entries)
-    }
-  }
 
   claim if succeeds {
     result.selected.cell is none
@@ -195,10 +186,6 @@ fn relocate(entries: [Entry], start: Size, end: Size, to: Size, depth_change: In
     next.depth <= entries[start].depth + depth_change
   }
 
-  claim every cell: Cell {
-    copies_of(cell, result.outline.entries) == copies_of(cell, entries)
-  }
-
   claim result.selected.cell is none
     and only_entry_moved(entries, start, result.outline.entries, result.selected.entry)
 
@@ -220,11 +207,6 @@ fn move_cell(entries: [Entry], at: Size, index: Size, direction: Direction) -> C
   proved require at < entries.size and index < entries[at].cells().size
 
   claim succeeds == can_move_cell(entries, at, index, direction)
-  claim if succeeds {
-    every cell: Cell {
-      copies_of(cell, result.outline.entries) == copies_of(cell, entries)
-    }
-  }
 
   claim if succeeds {
     result.selected.cell is some(position)
@@ -253,12 +235,6 @@ fn swap_cells(entries: [Entry], at: Size, index: Size, other: Int) -> Changed {
   proved require other == index - 1 or other == index + 1
 
   claim if succeeds {
-    every cell: Cell {
-      copies_of(cell, result.outline.entries) == copies_of(cell, entries)
-    }
-  }
-
-  claim if succeeds {
     result.selected.cell is some(position)
       and only_cell_moved(
         entries, at, index, result.outline.entries, result.selected.entry, position,
@@ -278,10 +254,6 @@ fn swap_cells(entries: [Entry], at: Size, index: Size, other: Int) -> Changed {
 fn transfer(entries: [Entry], from: Size, index: Size, to: Size, position: Size) -> Changed {
   proved require from != to
 
-  claim every cell: Cell {
-    copies_of(cell, result.outline.entries) == copies_of(cell, entries)
-  }
-
   claim result.selected.cell == position
     and only_cell_moved(
       entries, from, index, result.outline.entries, result.selected.entry, position,
@@ -299,12 +271,6 @@ fn transfer(entries: [Entry], from: Size, index: Size, to: Size, position: Size)
 // Moves a cell to a new row below its own.
 pub fn split_off(outline: Outline, place: Place) -> Changed {
   require outline.has(place)
-
-  claim if succeeds {
-    every cell: Cell {
-      copies_of(cell, result.outline.entries) == copies_of(cell, outline.entries)
-    }
-  }
 
   claim succeeds == (place.cell is not none and outline.entries[place.entry].cells().size > 1)
   claim if succeeds {

@@ -15,24 +15,19 @@ pub data Receipt { printed: List<List<Line>> }
 
 pub fn Receipt.line_count(self) -> Int { @printed.sum(lines => lines.size) }
 
+// The claims here carry five rules. The functions below repeat their share of them, for one entry,
+// one row or one cell.
 pub fn print(outline: Outline, sample: Sample, width: Width) -> Receipt {
-  claim result.printed.size == outline.entries.size
-
   // No line is wider than the paper.
   claim every lines in result.printed {
     every line in lines { printed_width(line) <= width }
   }
 
-  // No amount is cut or split.
+  // No amount is cut or split. Each is in the text of one line, and touches nothing else.
   claim every lines in result.printed { has_whole_amounts(words_of(lines), sample) }
-
-  // An entry prints nothing inside a block that's closed to the sample, and otherwise leaves out
-  // none of its amounts.
   claim every at, entry in outline.entries {
     if is_hider(outline.entries, sample, at, none) {
-      has_every_amount(words_of(result.printed[at]), entry.cells(), sample)
-    } else {
-      result.printed[at].size == 0
+      shows_every_amount(result.printed[at], entry.cells(), sample)
     }
   }
 
@@ -43,13 +38,6 @@ pub fn print(outline: Outline, sample: Sample, width: Width) -> Receipt {
     }
   }
 
-  // Each of its amounts is in the text of one line, with every digit, and touches nothing else.
-  claim every at, entry in outline.entries {
-    if is_hider(outline.entries, sample, at, none) {
-      shows_every_amount(result.printed[at], entry.cells(), sample)
-    }
-  }
-
   // A field can be seen just where a printed row has it, and the sale has a value to show.
   claim every at, entry in outline.entries {
     if is_hider(outline.entries, sample, at, none) {
@@ -57,17 +45,14 @@ pub fn print(outline: Outline, sample: Sample, width: Width) -> Receipt {
     }
   }
 
-  // A row that's printed is laid out by itself, so that a combined row can be tried by itself.
-  claim every at, entry in outline.entries {
-    if entry.part is :row(row) and is_hider(outline.entries, sample, at, none) {
-      result.printed[at] == print_row(row, sample, width)
-    }
-  }
-
-  // So is a divider or a blank line.
+  // An entry prints nothing inside a block that's closed to the sample. Any other is laid out by
+  // itself, so a mark changes no other row, and a combined row can be tried by itself.
+  claim result.printed.size == outline.entries.size
   claim every at, entry in outline.entries {
     if is_hider(outline.entries, sample, at, none) {
       result.printed[at] == print_entry(entry, sample, width)
+    } else {
+      result.printed[at].size == 0
     }
   }
 
@@ -106,14 +91,6 @@ pub spec fn has_whole_amounts(words: [Word], sample: Sample) -> Bool {
   }
 }
 
-pub spec fn has_every_amount(words: [Word], cells: [Cell], sample: Sample) -> Bool {
-  every cell in cells {
-    if cell.field is some(field) and field.value_in(sample) is :amount(_) {
-      any word in words { word.field == field }
-    }
-  }
-}
-
 pub spec fn shows_every_amount(lines: [Line], cells: [Cell], sample: Sample) -> Bool {
   every cell in cells {
     if cell.field is some(field) and field.value_in(sample) is :amount(amount) {
@@ -141,7 +118,6 @@ pub spec fn has_value(field: Field, sample: Sample) -> Bool {
 fn print_entry(entry: Entry, sample: Sample, width: Width) -> List<Line> {
   claim every line in result { printed_width(line) <= width }
   claim has_whole_amounts(words_of(result), sample)
-  claim has_every_amount(words_of(result), entry.cells(), sample)
   claim shows_every_amount(result, entry.cells(), sample)
   claim shows_just_its_fields(words_of(result), entry.cells(), sample)
   claim if entry.part is :row(row) { result == print_row(row, sample, width) }
@@ -158,7 +134,6 @@ fn print_entry(entry: Entry, sample: Sample, width: Width) -> List<Line> {
 pub fn print_row(row: Row, sample: Sample, width: Width) -> List<Line> {
   claim every line in result { printed_width(line) <= width }
   claim has_whole_amounts(words_of(result), sample)
-  claim has_every_amount(words_of(result), row.cells, sample)
   claim reading_of(result) == wording_of(row.cells, sample, room_for(row, sample, width))
   claim shows_every_amount(result, row.cells, sample) by {
     amounts_are_read(result, row.cells, sample, room_for(row, sample, width))
@@ -234,7 +209,6 @@ fn cell_words(cell: Cell, at: Size, sample: Sample, room: Room) -> List<Word> {
 
   claim every word in result { is_word(word.chars) and columns(word.chars) <= room }
   claim has_whole_amounts(result, sample)
-  claim has_every_amount(result, [cell], sample)
   claim chars_of(result) == cell_wording(cell, sample, room)
   claim shows_just_its_fields(result, [cell], sample)
 
