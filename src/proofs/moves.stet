@@ -29,6 +29,7 @@ pub proof fn moving_a_cell_keeps_every_cell(
 
   claim every cell: Cell { copies_of(cell, after) == copies_of(cell, before) }
 
+  // Without the moved cell the outlines are the same, and each loses just that cell.
   only_that_cell_goes(before, from, index)
   only_that_cell_goes(after, to, position)
 }
