@@ -1,11 +1,13 @@
-// These tests meet risks on the screen, and choose them.
+// These tests read flags, risks and estimates off the screen, and choose the risks.
 import ./driver { Driver, screen_after, start, start_with }
-import ./keystrokes { enclose, hide_original_receipt, to_detail, to_last, to_row, to_sale }
+import ./keystrokes {
+  enclose, hide_original_receipt, hide_total, to_detail, to_item, to_last, to_row, to_sale,
+}
 import ./measure
 import ./outline
 import ./sale { Condition, Refund, Sale }
 import ./starter
-import ./template
+import ./template { Template }
 
 // Returns the text in the box with that title, as if it were on one line.
 fn box_text(screen: Str, title: Str) -> Text {
@@ -24,6 +26,26 @@ fn Driver.notice_of_saving(edit self) -> Text {
 }
 
 const unsigned_refund_risk = `Original receipt would be missing from "Refund, no tip, unsigned", customer copy: inside "If signed"`
+
+test "a required field that slips into a block is flagged at once" {
+  expect screen_after("").contains("No required field is missing")
+  screen = screen_after(hide_total)
+  expect screen.contains("✗ Total is missing from 8 samples: inside")
+    and screen.contains(`"If tipped"`)
+  expect screen.contains("│ ✗[Total]") and screen.contains("✗ Missing Total")
+  expect not screen_after(hide_total + "nn").contains("✗ Missing Total")
+  expect screen_after(hide_total + "u").contains("No required field is missing")
+}
+
+test "a value that can't be seen is flagged, in the last sale as in any other" {
+  unapproved = Sale { ..starter.sales[0], share: 0, approval_code: "\u{200b}" }
+  sales = starter.sales + [unapproved]
+  var driver = start_with(Template { ..starter.first_template, sales }, (160, 30))
+  screen = driver.press("!\r")
+  expect screen.contains("Approval code is missing from 2 samples")
+    and screen.contains("has no value")
+  expect screen.contains("Sample 11 of 12") and screen.count("✗ Missing Approval code") == 2
+}
 
 test "a field that only the samples happen to have is shown as a risk" {
   expect checks_in(screen_after("")) == "✓ No required field is missing ↓ 5 rows to combine (c)"
@@ -111,7 +133,7 @@ fn with_many_risks(size: (Int, Int)) -> Driver {
     entries: [block] + outline.deepened(starter.first_outline.entries, 1),
   }
 
-  start_with(template.Template { width: 32, outline: enclosed, sales: [starter.sales[0]] }, size)
+  start_with(Template { width: 32, outline: enclosed, sales: [starter.sales[0]] }, size)
 }
 
 test "each risk is spelled out or counted, and the outline keeps some room" {
@@ -189,7 +211,7 @@ test "even a tall window spells out only two flags, and a cramped one counts the
 type Slip = delete(u8) | enclose(u8, Condition)
 
 fn slipped(slips: [Slip], sales: template.Sales, width: measure.Width) -> App {
-  var state = App.new(template.Template { ..starter.first_template, sales, width })
+  var state = App.new(Template { ..starter.first_template, sales, width })
   for slip in slips.first_items(8) {
     (:delete(entry) | :enclose(entry, _)) = slip
     state.select_entry(entry % state.entries().size)
@@ -214,4 +236,16 @@ test "whatever is wrong, the outline has six lines and the checks account for it
   expect flags.0 + flags.1 == driver.state.review.flags.size
   expect risks.0 + risks.1 == driver.state.review.risks.size
   expect flags.1 == 0 or risks.0 == 0
+}
+
+test "the hint about combining fits beside wide paper" {
+  expect screen_after("ww").contains(" rows to combine (c)")
+}
+
+const add_blank_line = "r" + to_item(2) + "\r"
+
+test "paper use follows the outline" {
+  expect screen_after("").contains("32 wide: 136.4 m")
+    and screen_after("").contains("13 lines, 64 mm")
+  expect screen_after(add_blank_line).contains("32 wide: 143.9 m")
 }

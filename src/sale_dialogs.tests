@@ -304,6 +304,16 @@ test "no keys or clicks in the sales' dialogs change the outline" (choices: List
   expect driver.state.template.value == starter.first_template
 }
 
+test "paper use follows the mix of sales" {
+  expect screen_after("m\r\x1560\r").contains("60 of 500 sales")
+  expect screen_after("m\r\x15-1\r").contains("Type a number")
+
+  // These leave only the refund, whose two copies have 14 and 16 lines.
+  emptied = "m" + "\r\x150\rj".repeat(4)
+  expect screen_after(emptied + "\x1b").contains("32 wide: 142.5 m")
+  expect screen_after(emptied + "\r\x150\r\x1b").contains("32 wide: no sales")
+}
+
 test "a share that's changed under m leaves the preview where it was" {
   var driver = start()
   expect driver.highlight_after("m" + to_sale("Refund") + "\r\x15400\r").words().list().join(" ")
