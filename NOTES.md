@@ -78,7 +78,8 @@
   000000. Choosing the payment that a sale has changes nothing. No amount is worked out from another.
 - An amount is typed as an optional minus, an optional `$`, digits with all their thousands commas or
   none, and optionally a point with one or two decimals. It may have leading zeros, but no spaces.
-  Anything else is refused with a reason, and changes nothing. A tip of 0 still counts as tipped.
+  Anything else, or an amount of over twelve digits, is refused with a reason and changes nothing. A tip
+  of 0 still counts as tipped.
 - After a change under `S`, the preview goes to that sale, to the new one after a copy, and after a
   deletion to the next, or else the last. It stays on the customer's or the merchant's copy. A change
   under `m` doesn't move it. If undo or redo leaves no sale at the previewed position, it goes to the last.

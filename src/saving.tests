@@ -10,14 +10,14 @@ import ./main
 import ./starter
 import ./template
 
-fn screen(designer: HostProcess) -> Text {
+pub fn screen(designer: HostProcess) -> Text {
   var pane = tui.Pane.new(80, 24, 0)
   _ = pane.push(designer.terminal_output().bytes)
   pane.frame(0).text()
 }
 
 // Types the keys, and waits for the screen to show the text.
-fn press(designer: HostProcess, keys: Str, expected: Str) {
+pub fn press(designer: HostProcess, keys: Str, expected: Str) {
   designer.type_text(keys)
   expect becomes_true(5s, () => screen(designer).contains(expected))
 }
